@@ -1,0 +1,121 @@
+// The town's days and sales. Its tables are private, so only this module can sell a house or see
+// today's tastes.
+import random { Rng }
+import server/store
+import ./houses { House }
+import ./market { Market, Price }
+import ./tastes { Tastes, Value }
+
+const days_of_history = 30
+const other_sales_per_day = 5
+
+// Sales and days are each numbered from 1, in order.
+pub type SaleId = Int
+pub type DayNumber = Int
+
+pub data Sale { day: DayNumber, house: House, price: Price, sold_at: Moment }
+
+// `house` is the one to value. The day is closed once it has a `sale`.
+pub data Day { house: House, closes_at: Moment, sale: SaleId? = none }
+
+pub type Town {
+  days: store.Table<DayNumber, Day> = store.Table(),
+  sales: store.Table<SaleId, Sale> = store.Table(),
+  tastes: store.Table<DayNumber, Tastes> = store.Table(),
+  markets: store.Table<DayNumber, Market> = store.Table(),  // Only today's is kept.
+}
+
+pub Town is store.Tables
+
+pub fn Town.new() -> Town { Town {} }
+
+// ## What anyone may know
+
+pub fn Town.is_founded(self) -> Bool { @days.size() > 0 }
+pub fn Town.today(self) -> DayNumber { @days.size() }
+pub fn Town.day(self, number: DayNumber) -> Day? { @days.get(number) }
+pub fn Town.sale(self, id: SaleId) -> Sale? { @sales.get(id) }
+
+pub fn Town.latest_sales(self) -> store.Iter<SaleId, Sale> {
+  from self
+  claim not result.has_started
+
+  @sales.all().reversed()
+}
+
+// The underlying value of a day's house, once it has sold.
+pub fn Town.revealed_value(self, number: DayNumber) -> Value? {
+  claim (result is not none) == (@days.row(number) is some(day) and day.sale is not none)
+  claim if result is some(value) {
+    @days.row(number) is some(day)
+      and @tastes.row(number) is some(then)
+      and value == then.value_of(day.house)
+  }
+
+  day = try @days.get(number)
+  if day.sale is none { return none }
+  @tastes_on(number).value_of(day.house)
+}
+
+fn Town.tastes_on(self, number: DayNumber) -> Tastes {
+  @tastes.get(number) else panic("a day's tastes are saved as it opens")
+}
+
+// ## The passing of days
+
+// Invents a town with a month of sales behind it, so that there's something to study on the first
+// morning.
+pub fn Town.found(edit self, edit rng: Rng, now: Moment) {
+  @open_day(edit rng, Market(edit rng), tastes.draw(edit rng), now - 24h * days_of_history)
+  for days_ago in reverse 0..days_of_history { @close_today(edit rng, now - 24h * days_ago) }
+}
+
+// Sells the day's house and a few others, and opens the next day. The buyers aren't drawn until
+// now, so no sale is stored before it's completed.
+pub fn Town.close_today(edit self, edit rng: Rng, now: Moment) {
+  number = @today()
+  var day = @days.get(number) else panic("the town has been founded")
+  var market = @markets.get(number) else panic("today has a market")
+  if day.sale is not none { panic("today is still open") }
+
+  day.sale = @sell(edit rng, number, day.house, now)
+  @days.put(number, day)
+  for _ in 0..other_sales_per_day {
+    _ = @sell(edit rng, number, market.list_house(edit rng), now)
+  }
+
+  @markets.remove(number)
+  market.pass_night(edit rng)
+  next_tastes = @tastes_on(number).drift_toward(market.fashion)
+  @open_day(edit rng, market, next_tastes, now)
+}
+
+fn Town.sell(edit self, edit rng: Rng, day: DayNumber, take house: House, now: Moment) -> SaleId {
+  id = @sales.size() + 1
+  price = market.draw_price(edit rng, @tastes_on(day).value_of(house))
+  @sales.insert(id, Sale { day, house, price, sold_at: now })
+  id
+}
+
+fn Town.open_day(edit self, edit rng: Rng, take market: Market, tastes: Tastes, now: Moment) {
+  number = @today() + 1
+  @days.insert(number, Day { house: market.list_house(edit rng), closes_at: closing_time(now) })
+  @tastes.insert(number, tastes)
+  @markets.insert(number, market)
+}
+
+// The first midnight that leaves at least twelve hours to play.
+fn closing_time(opened_at: Moment) -> Moment { (opened_at + 12h).round_up(24h) }
+
+// ## A rule for every change
+
+// Sales and tastes are only ever added, and all that can happen to a day is that it closes.
+pub fn Town.keeps_history(self, before: Town) -> Bool {
+  Town { days, sales, tastes, markets: _ } = self
+  sales.all_old_rows(before.sales, _ => false)
+    and tastes.all_old_rows(before.tastes, _ => false)
+    and days.all_changes(before.days, (_, old_day, new_day) => {
+      was = old_day else return true
+      was.sale is none and new_day is some(day) and was == Day { ..day, sale: none }
+    })
+}

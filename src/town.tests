@@ -1,0 +1,83 @@
+import time
+
+fn at(text: Str) -> Moment { time.parse(text) else panic("that's a time") }
+
+const noon = at("2027-03-01T12:00:00Z")
+
+fn founded(seed: Int) -> Town {
+  var town = Town(), rng = random.new(seed)
+  town.found(edit rng, noon)
+  town
+}
+
+expect closing_time(at("2027-03-01T00:00:00Z")) == at("2027-03-02T00:00:00Z")
+expect closing_time(at("2027-03-01T12:00:00Z")) == at("2027-03-02T00:00:00Z")
+expect closing_time(at("2027-03-01T12:00:01Z")) == at("2027-03-03T00:00:00Z")
+
+test "a new town has a month of completed sales, and an open day" {
+  town = founded(each(0..3))
+  sales = town.latest_sales().values()
+  expect town.today() == 31 and sales.size == 180
+  expect sales.all(sale => sale.day <= 30 and sale.sold_at <= noon)
+  expect town.day(31) is some(today) and today.sale is none
+  expect town.revealed_value(31) is none and town.revealed_value(32) is none
+}
+
+test "closing a day sells its house and reveals its value" {
+  var town = founded(1), rng = random.new(2)
+  house = town.day(31)?.house else panic("day 31 is open")
+  town.close_today(edit rng, noon + 12h)
+  expect town.today() == 32 and town.markets.size() == 1
+  expect town.day(31)?.sale == 181 and town.sale(181)?.house == house
+  expect town.revealed_value(31) == town.tastes_on(31).value_of(house)
+}
+
+test "over a year, tastes change a lot, but only by a little each day" {
+  var town = founded(each(0..3)), rng = random.new(7)
+  for days in 1..=365 { town.close_today(edit rng, noon + 24h * days) }
+  house = town.day(1)?.house else panic("there's a first day")
+  values = town.tastes.all().values().map(then => then.value_of(house))
+  for i in 1..values.size {
+    expect (values[i] - values[i - 1]).abs() * 100 <= values[i - 1]
+  }
+
+  expect values.any(value => (value - values[0]).abs() * 20 > values[0])
+}
+
+test "every sale is priced by its own day's tastes" {
+  town = founded(each(0..3))
+  for sale in town.latest_sales().values() {
+    value = town.tastes_on(sale.day).value_of(sale.house)
+    expect (sale.price - value).abs() <= value / 5 + 100
+  }
+}
+
+fn is_allowed(make_edit: fn(edit Town)) -> Bool {
+  before = founded(1)
+  var after = copy before
+  make_edit(edit after)
+  after.keeps_history(before)
+}
+
+test "history can't be rewritten" {
+  var rng = random.new(2)
+  expect is_allowed(town => town.close_today(edit rng, noon))
+  expect not is_allowed(town => town.sales.remove(1))
+  expect not is_allowed(town => {
+    _ = town.sales.update(1, sale => { sale.price += 100 })
+  })
+
+  expect not is_allowed(town => {
+    _ = town.tastes.update(31, now => { now.land += 1 })
+  })
+
+  expect not is_allowed(town => {
+    _ = town.days.update(30, day => { day.sale = none })
+  })
+
+  expect not is_allowed(town => {
+    _ = town.days.update(31, day => { day.closes_at += 1h })
+  })
+
+  expect not is_allowed(town => town.days.remove(31))
+}
