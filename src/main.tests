@@ -24,6 +24,34 @@ test "a trainee's place survives a crash" with scenarios {
   })
 }
 
+test "the town is founded once, and hides the value of today's house" with scenarios {
+  with_server(() => {
+    ann = sign_up("ann")
+    today = ann.get("/today")
+    expect today.int_at("day") == 31 and today.text_at("closes_at") == "2027-03-02T00:00:00.000Z"
+    expect not today.contains("underlying_value") and not today.contains("price")
+    expect ann.get("/days/31").body == today.body
+    expect ann.get("/days/30").int_at("underlying_value") > 0
+    expect ann.get("/days/32").status() == 404 and ann.get("/days/0").status() == 404
+
+    sales = ann.get("/sales?limit=200").body
+    kill()
+    start([])
+    expect ann.get("/today").body == today.body and ann.get("/sales?limit=200").body == sales
+  })
+}
+
+test "sales are listed in pages, newest first" with scenarios {
+  with_server(() => {
+    ann = sign_up("ann")
+    first = ann.get("/sales?limit=100")
+    expect first.int_at("items.0.id") == 180 and first.int_at("items.0.day") == 30
+    second = ann.get("/sales?limit=100&from={first.text_at("next")}")
+    expect second.int_at("items.0.id") == 80 and second.int_at("items.size") == 80
+    expect second.json_at("next") == "null"
+  })
+}
+
 // The next two tests find each route by themselves. If one of them can't make a request work, send
 // that route one here.
 fn set_up_customer(name: Str) -> Customer {

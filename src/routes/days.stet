@@ -1,0 +1,56 @@
+// The town as every member sees it: each day's house, and the record of sales.
+import error
+import json { Json }
+import server/http { Request, SignedIn }
+import server/verbs { Verbs }
+import /src/houses { House }
+import /src/state { database }
+import /src/town { DayNumber, Sale, SaleId, Town }
+import ./paging { Page, Wanted }
+
+pub fn add_routes(edit router: http.Router<Text>) {
+  router.read("GET /today", show_today)
+  router.read("GET /days/:day", show_day)
+  router.read("GET /sales", list_sales)
+}
+
+data SaleReply is Json { id: SaleId, day: DayNumber, house: House, price: Int, sold_at: Moment }
+
+fn sale_reply(id: SaleId, sale: Sale) -> SaleReply {
+  SaleReply { id, day: sale.day, house: sale.house, price: sale.price, sold_at: sale.sold_at }
+}
+
+// An open day has `closes_at`, and a closed one has the last two.
+data DayReply is Json {
+  day: DayNumber,
+  house: House,
+  closes_at: Moment? = none,
+  sale: SaleReply? = none,
+  underlying_value: Int? = none,
+}
+
+fn day_reply(town: Town, number: DayNumber) -> DayReply {
+  day = error.found(town.day(number))
+  id = day.sale else return DayReply { day: number, house: day.house, closes_at: day.closes_at }
+  DayReply {
+    day: number,
+    house: day.house,
+    sale: sale_reply(id, town.sale(id) else panic("a closed day's sale is on record")),
+    underlying_value: town.revealed_value(number),
+  }
+}
+
+fn show_today(_: SignedIn<Text>) -> DayReply {
+  state = database.state()
+  day_reply(state.town, state.town.today())
+}
+
+fn show_day(_: SignedIn<Text>, day: DayNumber) -> DayReply { day_reply(database.state().town, day) }
+
+fn list_sales(_: SignedIn<Text>, request: Request, wanted: Wanted) -> Page<SaleReply> {
+  database.read(request, state => {
+    Page(
+      state.town.latest_sales().page(wanted.from, wanted.limit, (id, sale) => sale_reply(id, sale))
+    )
+  })
+}

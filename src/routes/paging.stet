@@ -1,0 +1,16 @@
+// How a long list is asked for and sent.
+import json { Json }
+import server/http
+import server/store
+
+pub type PageSize = Int where 1 <= it <= 200
+
+// `from` is the previous page's `next`.
+pub data Wanted is http.Query { from: Text = "", limit: PageSize = 50 }
+
+pub data Page<T: Owned> { items: List<T>, next: Text? }
+pub Page<T: Json + Owned> is Json { writes_null = true }
+
+pub fn Page.new<T: Owned>(take page: store.Page<T>) -> Page<T> {
+  Page { items: take page.items, next: take page.next }
+}
