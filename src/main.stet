@@ -14,6 +14,8 @@ import ./routes/accounts
 import ./routes/days
 import ./state { database }
 
+const mentor_role = 1
+
 fn add_routes(edit router: http.Router<Text>) {
   accounts.add_routes(edit router)
   days.add_routes(edit router)
@@ -25,16 +27,18 @@ fn sign_in(request: http.SignInRequest) -> auth.SignIn<Text> {
 }
 
 // HOSTS lists the names that the server answers to, and DATA is the folder for its data.
+// MENTOR_NAME and MENTOR_PASSWORD add a mentor.
 fn main() {
   system.private_file_modes()  // so that this machine's other users can't read what it saves
   host = settings.host("HOST") else "127.0.0.1"
   port = settings.port("PORT") else 8080
 
-  http_config = http.Config { max_body: 65_536 }
+  http_config = http.Config { max_body: 65_536, staff_role: mentor_role }
 
   // Check the settings first, since opening the data may upgrade it, and that can't be undone.
   http_config.validate(host)
   with saved_state.Store = database.open() {
+    members.add_admin_from_env("MENTOR_NAME", "MENTOR_PASSWORD", database, mentor_role)
     database.change(rules.no_caller(), (state, tx) => state.found_town(tx))
     cores.each(config.core_count(port), _ => {
       http.serve(

@@ -1,9 +1,12 @@
 // These tests run the real server on a simulated network, disk and clock.
+import tasks
 import server/access_test { Customer }
 import server/request_search
-import server/scenarios { TestClient, anonymous, as_user, day, kill, start, wait }
+import server/scenarios { TestClient, anonymous, as_user, day, kill, move_clock, start, wait }
 
-fn with_server(scenario: fn()) { scenarios.run(main, scenario) }
+fn with_server(scenario: fn()) {
+  scenarios.run(main, settings: ["MENTOR_NAME=mentor", "MENTOR_PASSWORD=mentor password"], scenario)
+}
 
 fn sign_up(name: Str) -> TestClient {
   as_user(name).with_login(anonymous().post("/join", "name={name}&password={name}+password", :form))
@@ -52,17 +55,79 @@ test "sales are listed in pages, newest first" with scenarios {
   })
 }
 
+test "the house sells at midnight, and the next morning has a new one" with scenarios {
+  with_server(() => {
+    ann = sign_up("ann")
+    house = ann.get("/today").json_at("house")
+    wait(14h)
+    expect ann.get("/today").int_at("day") == 31
+    wait(1h + 1m)
+    today = ann.get("/today")
+    expect today.int_at("day") == 32 and today.json_at("house") != house
+    expect today.text_at("closes_at") == "2027-03-03T00:00:00.000Z"
+    expect ann.get("/days/31").json_at("sale.house") == house
+  })
+}
+
+test "nobody misses a day while the server is down" with scenarios {
+  with_server(() => {
+    ann = sign_up("ann")
+    kill()
+    move_clock(day * 7)
+    start([])
+    wait(1m)
+    expect ann.get("/today").int_at("day") == 32
+  })
+}
+
+test "only the mentor closes a day early" with scenarios {
+  with_server(() => {
+    (ann, mentor) = (sign_up("ann"), log_in("mentor"))
+    expect ann.get("/me").text_at("role") == "trainee"
+    expect mentor.get("/me").text_at("role") == "mentor"
+    expect ann.post("/days/31/close", "").status() == 403
+    expect mentor.post("/days/32/close", "").status() == 404
+    expect mentor.post("/days/30/close", "").text_at("error") == "day_closed"
+    expect mentor.post("/days/31/close", "").int_at("sale.id") == 181
+    expect ann.get("/today").int_at("day") == 32
+  })
+}
+
+test "when two requests close the same day, only one day passes" with scenarios {
+  with_server(() => {
+    mentor = log_in("mentor")
+    statuses = simulate(only: [], () => {
+      tasks.map_index(2, _ => mentor.post("/days/31/close", "").status())
+    })
+
+    expect statuses.sorted() == [200, 409] and mentor.get("/today").int_at("day") == 32
+  })
+}
+
 // The next two tests find each route by themselves. If one of them can't make a request work, send
 // that route one here.
 fn set_up_customer(name: Str) -> Customer {
   (owner, spare) = (sign_up(name), log_in(name))
-  Customer { people: [owner], leavers: [(spare, spare.new_request("POST", "/logout", ""))] }
+  mentor = log_in("mentor")
+  _ = mentor.post("/days/{owner.get("/today").int_at("day")}/close", "")
+  Customer {
+    people: [owner],
+    staff: [mentor],
+    staff_only: ["/days/:day/close"],
+    leavers: [(spare, spare.new_request("POST", "/logout", ""))],
+  }
 }
 
 // This fails if one customer can see or change another's data.
 test "each route keeps customers apart" with scenarios {
   set_time_limit(5m)
-  access_test.run(with_server, set_up_customer)
+
+  // Every member studies the same town.
+  access_test.run(with_server, set_up_customer, [
+    :shared("GET /days/:day"),
+    :shared_reply("GET /today"),
+    :shared_reply("GET /sales"),
+  ])
 }
 
 // This sends thousands of generated requests, and fails if one breaks a rule in state.stet, causes

@@ -1,11 +1,10 @@
-// The stored data, and the rules that every change to it has to follow. The tables are private, so
-// routes get their rows from access.stet.
-part access
+// The stored data, and the rules that every change to it has to follow.
 
+import error
 import random { Rng }
 import server/saved_state { Tx }
 import server/store
-import ./town { Town }
+import ./town { DayNumber, Town }
 
 pub data Trainee { name: Text }
 
@@ -43,6 +42,15 @@ pub fn State.found_town(edit self, tx: Tx) {
   var rng = fresh_rng()
   @town.found(edit rng, tx.now)
 }
+
+// Naming the day means that a repeated or late request can't close the next one too.
+pub fn State.close_day(edit self, tx: Tx, number: DayNumber) {
+  if error.found(@town.day(number)).sale is not none { fail day_closed() }
+  var rng = fresh_rng()
+  @town.close_today(edit rng, tx.now)
+}
+
+fn day_closed() -> error.Error { error.conflict("That day has closed.", code: "day_closed") }
 
 // No seed is kept, so nothing that's stored or shown tells what the next buyers will do.
 fn fresh_rng() -> Rng { random.new(Random.bytes(8).load_le64(0)) }

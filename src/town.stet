@@ -18,8 +18,16 @@ pub data Sale { day: DayNumber, house: House, price: Price, sold_at: Moment }
 // `house` is the one to value. The day is closed once it has a `sale`.
 pub data Day { house: House, closes_at: Moment, sale: SaleId? = none }
 
+pub data DayIndexes { closes: store.Due }
+
+pub DayIndexes is store.Indexes<DayNumber, Day> {
+  fn add_keys(edit self, _number: DayNumber, day: Day) {
+    if day.sale is none { @closes.add(day.closes_at) }
+  }
+}
+
 pub type Town {
-  days: store.Table<DayNumber, Day> = store.Table(),
+  days: store.Table<DayNumber, Day, store.InMemory, DayIndexes> = store.Table(),
   sales: store.Table<SaleId, Sale> = store.Table(),
   tastes: store.Table<DayNumber, Tastes> = store.Table(),
   markets: store.Table<DayNumber, Market> = store.Table(),  // Only today's is kept.
@@ -62,6 +70,8 @@ fn Town.tastes_on(self, number: DayNumber) -> Tastes {
 }
 
 // ## The passing of days
+
+pub fn Town.closing_times(self) -> store.Times<DayNumber> { @days.times(it => it.closes) }
 
 // Invents a town with a month of sales behind it, so that there's something to study on the first
 // morning.

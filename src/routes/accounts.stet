@@ -1,7 +1,8 @@
 // Signing up, logging in and leaving.
+import error
 import json { Json }
 import server/account
-import server/http { Anyone, NoLimit, Request, Response, SignedIn }
+import server/http { Anyone, MaybeStaff, NoLimit, Request, Response, SignedIn }
 import server/members
 import server/saved_state { Draft }
 import server/verbs { Verbs }
@@ -21,10 +22,13 @@ pub fn add_routes(edit router: http.Router<Text>) {
   members.on_removed(edit router, database, State.remove_member)
 }
 
-data Profile is Json { id: Text, name: Text }
+type Role = trainee | mentor
+data Profile is Json { id: Text, name: Text, role: Role }
 
-fn show_profile(caller: SignedIn<Text>) -> Profile {
-  Profile { id: caller.id, name: database.state().own_profile(caller).name }
+fn show_profile(caller: MaybeStaff<Text>) -> Profile {
+  member = error.found(database.members().get(caller.caller.id))
+  role: Role = if caller.staff is none { :trainee } else { :mentor }
+  Profile { id: member.id, name: member.name, role }
 }
 
 // Everyone who joins is a trainee. server/members limits the rate of this route and the next.
@@ -32,7 +36,7 @@ fn join(_: Anyone<NoLimit>, request: Request) -> Response {
   login = members.login_in(request, "name")
   members.sign_up_and_log_in(request, login, database, (Draft { state, tx }, member) => {
     state.enroll(tx, member.name)
-    http.json_of(201, Profile { id: member.id, name: member.name })
+    http.json_of(201, Profile { id: member.id, name: member.name, role: :trainee })
   })
 }
 

@@ -1,7 +1,9 @@
-// The town as every member sees it: each day's house, and the record of sales.
+// The town as every member sees it: each day's house, and the record of sales. A day closes at
+// midnight, or sooner if the mentor says so.
 import error
 import json { Json }
-import server/http { Request, SignedIn }
+import server/http { Request, Response, SignedIn, Staff }
+import server/jobs
 import server/verbs { Verbs }
 import /src/houses { House }
 import /src/state { database }
@@ -12,6 +14,14 @@ pub fn add_routes(edit router: http.Router<Text>) {
   router.read("GET /today", show_today)
   router.read("GET /days/:day", show_day)
   router.read("GET /sales", list_sales)
+  router.write("POST /days/:day/close", close_early)
+  router.background(() => {
+    jobs.when_due(
+      database,
+      state => state.town.closing_times(),
+      (state, tx, day) => state.close_day(tx, day),
+    )
+  })
 }
 
 data SaleReply is Json { id: SaleId, day: DayNumber, house: House, price: Int, sold_at: Moment }
@@ -52,5 +62,12 @@ fn list_sales(_: SignedIn<Text>, request: Request, wanted: Wanted) -> Page<SaleR
     Page(
       state.town.latest_sales().page(wanted.from, wanted.limit, (id, sale) => sale_reply(id, sale))
     )
+  })
+}
+
+fn close_early(mentor: Staff<Text>, request: Request, day: DayNumber) -> Response {
+  database.write(request, mentor, (state, tx) => {
+    state.close_day(tx, day)
+    http.json_of(200, day_reply(state.town, day))
   })
 }
