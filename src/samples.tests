@@ -1,6 +1,9 @@
-// Round numbers for the tests to share, so that their answers can be worked out by hand.
-import ./houses { House }
+// Samples for the tests to share.
+import random
+import ./houses { Feature, House }
 import ./tastes { Tastes }
+import ./town { Town }
+import ./valuations { Adjustments, Choice, Proposal, Usd, Weight }
 
 pub fn sample_tastes() -> Tastes {
   Tastes { land: 80_000, space: 2_000, condition: 10_000, quiet: 5_000, schools: 15_000 }
@@ -9,4 +12,27 @@ pub fn sample_tastes() -> Tastes {
 // It's worth $370,000 under `sample_tastes`.
 pub fn sample_house() -> House {
   House { address: "1 Mill Lane", space: 100, condition: 3, quiet: 3, schools: 3 }
+}
+
+pub const noon = Moment.from_seconds(1_803_902_400)
+
+// It's noon on day 31, and sales 1 to 180 are completed.
+pub fn sample_town(seed: Int = 1) -> Town {
+  var town = Town(), rng = random.new(seed)
+  town.found(edit rng, noon)
+  town
+}
+
+pub fn choice(sale: Int, weight: Weight, adjustments: Adjustments = Adjustments {}) -> Choice {
+  Choice { sale, weight, adjustments }
+}
+
+// A proposal whose figure is the one that its comparisons add up to.
+pub fn proposal_of(town: Town, comparisons: [Choice; 3]) -> Proposal {
+  cents = comparisons.sum(it => {
+    price = town.sale(it.sale)?.price else panic("the test names a completed sale")
+    it.weight * (price + Feature.all.sum(feature => it.adjustments.amount(feature)))
+  })
+
+  Proposal { figure: Usd.units(cents), comparisons }
 }

@@ -1,21 +1,14 @@
 import time
+import ./samples { noon, sample_town }
 
 fn at(text: Str) -> Moment { time.parse(text) else panic("that's a time") }
-
-const noon = at("2027-03-01T12:00:00Z")
-
-fn founded(seed: Int) -> Town {
-  var town = Town(), rng = random.new(seed)
-  town.found(edit rng, noon)
-  town
-}
 
 expect closing_time(at("2027-03-01T00:00:00Z")) == at("2027-03-02T00:00:00Z")
 expect closing_time(at("2027-03-01T12:00:00Z")) == at("2027-03-02T00:00:00Z")
 expect closing_time(at("2027-03-01T12:00:01Z")) == at("2027-03-03T00:00:00Z")
 
 test "a new town has a month of completed sales, and an open day" {
-  town = founded(each(0..3))
+  town = sample_town(each(0..3))
   sales = town.latest_sales().values()
   expect town.today() == 31 and sales.size == 180
   expect sales.all(sale => sale.day <= 30 and sale.sold_at <= noon)
@@ -24,7 +17,7 @@ test "a new town has a month of completed sales, and an open day" {
 }
 
 test "closing a day sells its house and reveals its value" {
-  var town = founded(1), rng = random.new(2)
+  var town = sample_town(), rng = random.new(2)
   house = town.day(31)?.house else panic("day 31 is open")
   town.close_today(edit rng, noon + 12h)
   expect town.today() == 32 and town.markets.size() == 1
@@ -33,7 +26,7 @@ test "closing a day sells its house and reveals its value" {
 }
 
 test "over a year, tastes change a lot, but only by a little each day" {
-  var town = founded(each(0..3)), rng = random.new(7)
+  var town = sample_town(each(0..3)), rng = random.new(7)
   for days in 1..=365 { town.close_today(edit rng, noon + 24h * days) }
   house = town.day(1)?.house else panic("there's a first day")
   values = town.tastes.all().values().map(then => then.value_of(house))
@@ -45,7 +38,7 @@ test "over a year, tastes change a lot, but only by a little each day" {
 }
 
 test "every sale is priced by its own day's tastes" {
-  town = founded(each(0..3))
+  town = sample_town(each(0..3))
   for sale in town.latest_sales().values() {
     value = town.tastes_on(sale.day).value_of(sale.house)
     expect (sale.price - value).abs() <= value / 5 + 100
@@ -53,7 +46,7 @@ test "every sale is priced by its own day's tastes" {
 }
 
 fn is_allowed(make_edit: fn(edit Town)) -> Bool {
-  before = founded(1)
+  before = sample_town()
   var after = copy before
   make_edit(edit after)
   after.keeps_history(before)

@@ -1,0 +1,116 @@
+// A valuation: three past sales, each adjusted for how it differs from the day's house, and
+// weighted to give one figure.
+//
+// Prices and adjustments are whole dollars and weights are whole percents, so a weight times an
+// amount is a whole number of cents, and nothing is ever rounded.
+import json { Json }
+import server/store
+import ./houses { Feature }
+import ./market { Price }
+import ./town { SaleId, Town }
+
+pub type Usd = Decimal(2)
+pub type Figure = Usd where 0 < it <= 100_000_000
+pub type Weight = Int where 1 <= it <= 98
+pub type Adjustment = Int where -10_000_000 <= it <= 10_000_000
+
+// Dollars to add to a sale's price. One is positive where the day's house is the better of the two.
+pub data Adjustments is Json {
+  space: Adjustment = 0,
+  condition: Adjustment = 0,
+  quiet: Adjustment = 0,
+  schools: Adjustment = 0,
+}
+
+pub fn Adjustments.amount(self, feature: Feature) -> Adjustment {
+  match feature {
+    :space => @space
+    :condition => @condition
+    :quiet => @quiet
+    :schools => @schools
+  }
+}
+
+pub fn Adjustments.total(self) -> Int { @space + @condition + @quiet + @schools }
+
+// What a trainee sends.
+pub data Choice is Json { sale: SaleId, weight: Weight, adjustments: Adjustments }
+pub data Proposal is Json { figure: Figure, comparisons: [Choice; 3] }
+
+pub data Comparison { sale: SaleId, price: Price, weight: Weight, adjustments: Adjustments }
+
+pub fn Comparison.adjusted_price(self) -> Int { @price + @adjustments.total() }
+
+pub type Valuation {
+  pub readonly figure: Figure,
+  pub readonly comparisons: [Comparison; 3],
+  pub readonly submitted_at: Moment,
+}
+  claim @comparisons[0].sale != @comparisons[1].sale
+    and @comparisons[0].sale != @comparisons[2].sale
+    and @comparisons[1].sale != @comparisons[2].sale
+  claim @comparisons.sum(it => it.weight) == 100
+  claim @figure.units == @comparisons.sum(it => {
+    it.weight * (
+      it.price + it.adjustments.space + it.adjustments.condition + it.adjustments.quiet
+        + it.adjustments.schools
+    )
+  })
+
+pub Valuation is store.Row
+
+pub type Refusal = not_completed(SaleId) | repeated_sale | weights_come_to(Int) | adds_up_to(Usd)
+
+// The only way to make a Valuation.
+pub fn Proposal.check(self, town: Town, now: Moment) -> Valuation fails Refusal {
+  claim succeeds == is_sound(self, town, now)
+  claim if succeeds {
+    result.figure == @figure and result.submitted_at == now and every i in 0..3 {
+      result.comparisons[i].sale == @comparisons[i].sale
+        and result.comparisons[i].weight == @comparisons[i].weight
+        and result.comparisons[i].adjustments == @comparisons[i].adjustments
+    }
+  }
+
+  [first, second, third] = @comparisons
+  if first.sale == second.sale or first.sale == third.sale or second.sale == third.sale {
+    fail Refusal.repeated_sale
+  }
+
+  comparisons = [first.look_up(town, now), second.look_up(town, now), third.look_up(town, now)]
+  weights = comparisons.sum(it => it.weight)
+  if weights != 100 { fail Refusal.weights_come_to(weights) }
+
+  total = Usd.units(comparisons.sum(it => it.weight * it.adjusted_price()))
+  if total != @figure { fail Refusal.adds_up_to(total) }
+  Valuation { figure: @figure, comparisons, submitted_at: now }
+}
+
+fn Choice.look_up(self, town: Town, now: Moment) -> Comparison fails Refusal {
+  sale = town.sale(@sale) else fail Refusal.not_completed(@sale)
+
+  // A sale on record can only be in the future if the clock has been set back.
+  if sale.sold_at > now { fail Refusal.not_completed(@sale) }
+  Comparison { sale: @sale, price: sale.price, weight: @weight, adjustments: @adjustments }
+}
+
+spec fn is_sound(proposal: Proposal, town: Town, now: Moment) -> Bool {
+  [a, b, c] = proposal.comparisons
+  sale_a = town.sale(a.sale) else return false
+  sale_b = town.sale(b.sale) else return false
+  sale_c = town.sale(c.sale) else return false
+  a.sale != b.sale
+    and a.sale != c.sale
+    and b.sale != c.sale
+    and sale_a.sold_at <= now
+    and sale_b.sold_at <= now
+    and sale_c.sold_at <= now
+    and a.weight + b.weight + c.weight == 100
+    and proposal.figure.units
+      == cents_from(a, sale_a.price) + cents_from(b, sale_b.price) + cents_from(c, sale_c.price)
+}
+
+spec fn cents_from(choice: Choice, price: Int) -> Int {
+  Adjustments { space, condition, quiet, schools } = choice.adjustments
+  choice.weight * (price + space + condition + quiet + schools)
+}

@@ -1,0 +1,50 @@
+import ./samples { choice, noon, proposal_of, sample_town }
+
+fn sound_proposal(town: Town) -> Proposal {
+  proposal_of(town, [
+    choice(180, 50, Adjustments { space: 12_000, quiet: -5_000 }),
+    choice(179, 33, Adjustments { condition: 1 }),
+    choice(1, 17, Adjustments { schools: -700 }),
+  ])
+}
+
+test "the figure is the weighted sum of the adjusted prices, to the cent" {
+  town = sample_town()
+  valuation = sound_proposal(town).check(town, noon)
+  [a, b, c] = valuation.comparisons
+  expect a.adjusted_price() == a.price + 7_000 and town.sale(180)?.price == a.price
+  expect valuation.figure - Usd.units(50 * a.price + 33 * b.price + 17 * c.price) == 3_381.33
+}
+
+test "a figure that's a cent out is refused, and told the sum" {
+  town = sample_town()
+  sound = sound_proposal(town)
+  proposal = Proposal { ..sound, figure: sound.figure + Usd.units(each(-1, 1)) }
+  expect proposal.check(town, noon) fails :adds_up_to(total) and total == sound.figure
+}
+
+test "a sale that hasn't been completed is refused" {
+  town = sample_town()
+  var proposal = sound_proposal(town)
+  id = each(181, 0, -1, Int.max_value())
+  proposal.comparisons[each(0..3)].sale = id
+  expect proposal.check(town, noon) fails :not_completed(named) and named == id
+}
+
+test "if the clock is set back, a sale after that time is refused" {
+  town = sample_town()
+  expect sound_proposal(town).check(town, noon - 1ms) fails :not_completed(180)
+}
+
+test "the three sales have to differ" {
+  town = sample_town()
+  (a, b, c) = each((1, 1, 2), (1, 2, 1), (2, 1, 1))
+  proposal = proposal_of(town, [choice(a, 50), choice(b, 25), choice(c, 25)])
+  expect proposal.check(town, noon) fails :repeated_sale
+}
+
+test "the weights have to come to 100" {
+  town = sample_town()
+  proposal = proposal_of(town, [choice(1, 33), choice(2, 33), choice(3, 33)])
+  expect proposal.check(town, noon) fails :weights_come_to(99)
+}
