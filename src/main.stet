@@ -12,6 +12,7 @@ import server/rules
 import server/saved_state
 import ./routes/accounts
 import ./routes/days
+import ./routes/submissions
 import ./state { database }
 
 const mentor_role = 1
@@ -19,6 +20,7 @@ const mentor_role = 1
 fn add_routes(edit router: http.Router<Text>) {
   accounts.add_routes(edit router)
   days.add_routes(edit router)
+  submissions.add_routes(edit router)
   router.health("/healthz", () => true)
 }
 

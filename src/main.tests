@@ -1,8 +1,14 @@
 // These tests run the real server on a simulated network, disk and clock.
+import json
 import tasks
 import server/access_test { Customer }
 import server/request_search
-import server/scenarios { TestClient, anonymous, as_user, day, kill, move_clock, start, wait }
+import server/scenarios {
+  Reply, TestClient, anonymous, as_user, day, kill, move_clock, start, wait,
+}
+import server/two_worlds
+import ./samples { choice }
+import ./valuations { Adjustments, Proposal, Usd }
 
 fn with_server(scenario: fn()) {
   scenarios.run(main, settings: ["MENTOR_NAME=mentor", "MENTOR_PASSWORD=mentor password"], scenario)
@@ -15,6 +21,22 @@ fn sign_up(name: Str) -> TestClient {
 fn log_in(name: Str) -> TestClient {
   as_user(name)
     .with_login(anonymous().post("/login", "name={name}&password={name}+password", :form))
+}
+
+// A sound proposal that rests on the three latest sales, and adds `dollars` to each for its space.
+fn proposal(client: TestClient, dollars: Int = 0) -> Proposal {
+  sales = client.get("/sales?limit=3")
+  ids = [0, 1, 2].map(i => sales.int_at("items.{i}.id"))
+  prices = [0, 1, 2].map(i => sales.int_at("items.{i}.price"))
+  added = Adjustments { space: dollars }
+  Proposal {
+    figure: Usd.units(50 * prices[0] + 25 * prices[1] + 25 * prices[2] + 100 * dollars),
+    comparisons: [choice(ids[0], 50, added), choice(ids[1], 25, added), choice(ids[2], 25, added)],
+  }
+}
+
+fn submit(client: TestClient, number: Int, sent: Proposal) -> Reply {
+  client.put("/days/{number}/valuation", json.encode(sent))
 }
 
 test "a trainee's place survives a crash" with scenarios {
@@ -104,12 +126,102 @@ test "when two requests close the same day, only one day passes" with scenarios 
   })
 }
 
+test "a valuation can be replaced until its day closes" with scenarios {
+  with_server(() => {
+    (ann, mentor) = (sign_up("ann"), log_in("mentor"))
+    expect ann.get("/days/31/valuation").status() == 404
+    expect submit(ann, 31, proposal(ann)).status() == 200
+    saved = submit(ann, 31, proposal(ann, 500))
+    expect saved.int_at("comparisons.0.adjusted_price") == saved.int_at("comparisons.0.price") + 500
+    expect ann.get("/days/31/valuation").body == saved.body
+
+    _ = mentor.post("/days/31/close", "")
+    expect submit(ann, 31, proposal(ann)).text_at("error") == "day_closed"
+    expect submit(ann, 33, proposal(ann)).status() == 404
+    expect submit(mentor, 32, proposal(ann)).status() == 403
+    expect submit(ann, 32, proposal(ann)).status() == 200
+
+    history = ann.get("/valuations")
+    expect history.int_at("items.size") == 2 and history.int_at("items.0.day") == 32
+    expect history.json_at("items.1.figure") == saved.json_at("figure")
+  })
+}
+
+test "a refusal says what's wrong, and saves nothing" with scenarios {
+  with_server(() => {
+    ann = sign_up("ann")
+    sound = proposal(ann)
+    [a, b, c] = sound.comparisons
+    off = submit(ann, 31, Proposal { ..sound, figure: sound.figure + 0.01 })
+    expect off.status() == 422 and off.text_at("error") == "does_not_add_up"
+    expect off.text_at("message") == "The adjusted prices add up to {sound.figure}."
+
+    for (last, code) in [
+      (choice(181, 25), "sale_not_completed"),
+      (b, "repeated_sale"),
+      (choice(c.sale, 26), "wrong_weights"),
+    ] {
+      expect submit(ann, 31, Proposal { ..sound, comparisons: [a, b, last] }).text_at("error")
+        == code
+    }
+
+    body = json.encode(sound)
+    for malformed in [
+      body.replace(",{json.encode(c)}", ""),
+      body.replace("{sound.figure}", "{sound.figure}1"),
+      body.replace(`"quiet"`, `"garden"`),
+    ] {
+      expect ann.put("/days/31/valuation", malformed).status() == 400
+    }
+
+    expect ann.get("/valuations").int_at("items.size") == 0
+  })
+}
+
+// Whatever fails, and in whatever order the requests run, an accepted valuation is kept and a
+// refused one isn't.
+test "trainees submit while the mentor closes the day" with scenarios {
+  with_server(() => {
+    (trainees, mentor) = ([sign_up("ann"), sign_up("bo")], log_in("mentor"))
+    sent = proposal(mentor)
+    replies = simulate(() => tasks.map_index(3, i => {
+      if i < 2 { submit(trainees[i], 31, sent) } else { mentor.post("/days/31/close", "") }
+    }))
+
+    for i, trainee in trainees {
+      status = trainee.get("/days/31/valuation").status()
+      if replies[i].end is :status(200) { expect status == 200 }
+      if replies[i].end is :status(409) { expect status == 404 }
+    }
+
+    // The day has closed with all of its sales, or not at all.
+    today = mentor.get("/today").int_at("day")
+    if replies[2].end is :status(200) { expect today == 32 }
+    expect mentor.get("/sales").int_at("items.0.id") == 6 * (today - 1)
+  })
+}
+
+test "nobody else can tell what Ann has submitted today, not even the mentor" with scenarios {
+  two_worlds.run(with_server, worlds => {
+    (ann, bo, mentor) = (sign_up("ann"), sign_up("bo"), log_in("mentor"))
+    sent = proposal(ann)
+    _ = worlds.secretly(
+      owner: ann,
+      outsiders: [bo, mentor, anonymous()],
+      () => submit(ann, 31, sent),
+    )
+  })
+}
+
 // The next two tests find each route by themselves. If one of them can't make a request work, send
 // that route one here.
 fn set_up_customer(name: Str) -> Customer {
   (owner, spare) = (sign_up(name), log_in(name))
   mentor = log_in("mentor")
-  _ = mentor.post("/days/{owner.get("/today").int_at("day")}/close", "")
+  today = owner.get("/today").int_at("day")
+  _ = submit(owner, today, proposal(owner, name.size))
+  _ = mentor.post("/days/{today}/close", "")
+  _ = submit(owner, today + 1, proposal(owner, name.size))
   Customer {
     people: [owner],
     staff: [mentor],
@@ -125,6 +237,8 @@ test "each route keeps customers apart" with scenarios {
   // Every member studies the same town.
   access_test.run(with_server, set_up_customer, [
     :shared("GET /days/:day"),
+    :shared_input("PUT /days/:day/valuation", "day"),
+    :shared_input("GET /days/:day/valuation", "day"),
     :shared_reply("GET /today"),
     :shared_reply("GET /sales"),
   ])
@@ -133,7 +247,12 @@ test "each route keeps customers apart" with scenarios {
 // This sends thousands of generated requests, and fails if one breaks a rule in state.stet, causes
 // a panic or gets a 500.
 test "no sequence of requests breaks a rule" (seed: request_search.Seed) with scenarios {
-  request_search.run(with_server, seed, set_up_customer)
+  // This set-up leaves the day open, so that the search can repeat and vary its valuation.
+  request_search.run(with_server, seed, name => {
+    trainee = sign_up(name)
+    _ = submit(trainee, trainee.get("/today").int_at("day"), proposal(trainee))
+    Customer { people: [trainee, log_in("mentor")] }
+  })
 }
 
 test "an old session needs the password to delete the account" with scenarios {

@@ -1,16 +1,22 @@
 // The stored data, and the rules that every change to it has to follow.
+part access
 
 import error
 import random { Rng }
 import server/saved_state { Tx }
 import server/store
 import ./town { DayNumber, Town }
+import ./valuations { Proposal, Valuation }
 
 pub data Trainee { name: Text }
+
+// A trainee's id, and the day that they valued.
+pub type Entry = (Text, DayNumber)
 
 pub type State {
   pub readonly town: Town = Town(),
   trainees: store.Table<Text, Trainee> = store.Table(),  // by member id
+  valuations: store.Table<Entry, Valuation> = store.Table(),
 }
 
 pub State is store.Tables
@@ -23,7 +29,8 @@ pub State is saved_state.Stored {
   // This runs after every change, whichever route or job made it. If a rule is broken, nothing is
   // saved.
   fn rules(before: State, after: State, edit tx: Tx) {
-    State { town, trainees } = after  // A new table won't compile until it's listed here.
+    // A new table won't compile until it's listed here.
+    State { town, trainees, valuations } = after
 
     kept_history =
       tx.keeps_rule("the town's history never changes", town.keeps_history(before.town))
@@ -32,6 +39,37 @@ pub State is saved_state.Stored {
     is_own_place = trainees.all_changes(before.trainees, (id, _, _) => id == tx.user_id)
     kept_own_place = tx.keeps_rule("a trainee joins and leaves only as themselves", is_own_place)
     proved require kept_own_place
+
+    is_own_work = valuations.all_changes(before.valuations, ((id, _), _, _) => id == tx.user_id)
+    kept_own_work = tx.keeps_rule("a trainee changes only their own valuations", is_own_work)
+    proved require kept_own_work
+
+    is_in_time = valuations.all_changes(before.valuations, ((id, day), _, valuation) => {
+      if valuation is none {
+        not trainees.has(id)
+      } else {
+        trainees.has(id) and town.is_open(day, tx.now)
+      }
+    })
+
+    kept_in_time = tx.keeps_rule(
+      "a valuation is made on its day, and stays until its trainee leaves",
+      is_in_time,
+    )
+    proved require kept_in_time
+
+    rests_on_the_past = valuations.all_changes(before.valuations, (_, _, changed) => {
+      valuation = changed else return true
+      valuation.submitted_at == tx.now and valuation.comparisons.all(it => {
+        before.town.sale(it.sale) is some(sale)
+          and sale.price == it.price
+          and sale.sold_at <= tx.now
+      })
+    })
+
+    kept_the_past =
+      tx.keeps_rule("a valuation rests on sales that were already completed", rests_on_the_past)
+    proved require kept_the_past
   }
 }
 
@@ -59,8 +97,21 @@ fn fresh_rng() -> Rng { random.new(Random.bytes(8).load_le64(0)) }
 
 pub fn State.enroll(edit self, tx: Tx, name: Str) { @trainees.insert(tx.user_id, Trainee { name }) }
 
+// A second valuation on the same day replaces the first.
+pub fn State.submit(edit self, tx: Tx, day: DayNumber, proposal: Proposal) -> Valuation {
+  if not @trainees.has(tx.user_id) { fail error.forbidden("Only a trainee can play.") }
+  _ = error.found(@town.day(day))
+  if not @town.is_open(day, tx.now) { fail day_closed() }
+
+  valuation = proposal.check(@town, tx.now)
+  @valuations.put((tx.user_id, day), valuation)
+  valuation
+}
+
 // Deletes what a member leaves behind. The library calls it as that member.
 pub fn State.remove_member(edit self, edit tx: Tx, _member_id: Str) {
-  State { town: _, trainees: _ } = self  // A new table won't compile until it's listed here.
+  // A new table won't compile until it's listed here.
+  State { town: _, trainees: _, valuations: _ } = self
   @trainees.remove(tx.user_id)
+  _ = @valuations.remove_range(:under(tx.user_id))
 }

@@ -1,15 +1,34 @@
 // These tests break each rule in `State.rules` on purpose. The routes never do, so nothing else
 // would notice if a rule were weakened or removed.
 
-// Returns whether the rules let `user_id` make this edit, once Ann has joined.
-fn is_allowed(user_id: Str, make_edit: fn(edit State)) -> Bool {
-  var before = State {}, rng = random.new(1)
-  before.town.found(edit rng, Moment.epoch())
-  before.trainees.put("ann", Trainee { name: "Ann" })
-  var after = copy before, tx = saved_state.fake_tx(user_id, Moment.epoch())
+import ./samples { choice, noon, proposal_of, sample_town }
+
+fn plain_proposal(town: Town) -> Proposal {
+  proposal_of(town, [choice(1, 50), choice(2, 25), choice(180, 25)])
+}
+
+fn valuation_in(town: Town, now: Moment = noon) -> Valuation {
+  plain_proposal(town).check(town, now)
+}
+
+// It's noon on day 31. Ann and Bo have joined, and Ann valued yesterday's house.
+fn sample_state() -> State {
+  var state = State { town: sample_town() }
+  for id in ["ann", "bo"] { state.trainees.put(id, Trainee { name: id }) }
+  state.valuations.put(("ann", 30), valuation_in(state.town))
+  state
+}
+
+fn is_allowed(user_id: Str, now: Moment = noon, make_edit: fn(edit State)) -> Bool {
+  before = sample_state()
+  var after = copy before, tx = saved_state.fake_tx(user_id, now)
   make_edit(edit after)
   saved_state.run_rules(before, after, edit tx)
   tx.broken_rule is none
+}
+
+fn may_save(user_id: Str, entry: Entry, valuation: Valuation, now: Moment = noon) -> Bool {
+  is_allowed(user_id, now, state => state.valuations.put(entry, valuation))
 }
 
 test "the town's history never changes" {
@@ -20,4 +39,49 @@ test "a trainee joins and leaves only as themselves" {
   expect is_allowed("ann", state => state.trainees.remove("ann"))
   expect not is_allowed("bo", state => state.trainees.remove("ann"))
   expect not is_allowed("bo", state => state.trainees.put("cy", Trainee { name: "Cy" }))
+}
+
+test "only a trainee saves a valuation, and only their own" {
+  valuation = valuation_in(sample_town())
+  expect may_save("ann", ("ann", 31), valuation)
+  expect not may_save("bo", ("ann", 31), valuation)
+  expect not may_save("mentor", ("mentor", 31), valuation)
+}
+
+test "a valuation is made on its day, and stays until its trainee leaves" {
+  town = sample_town()
+  midnight = noon + 12h
+  expect may_save("bo", ("bo", 31), valuation_in(town, midnight - 1ms), midnight - 1ms)
+  expect not may_save("bo", ("bo", 31), valuation_in(town, midnight), midnight)
+  expect not may_save("bo", ("bo", each(30, 32)), valuation_in(town))
+  expect not is_allowed("ann", state => state.valuations.remove(("ann", 30)))
+}
+
+test "a valuation rests on sales that were already completed" {
+  expect not may_save("bo", ("bo", 31), valuation_in(sample_town(seed: 2)))
+  expect not may_save("bo", ("bo", 31), valuation_in(sample_town()), noon + 1h)
+
+  // This sale is completed in the same change.
+  expect not is_allowed("bo", state => {
+    var rng = random.new(1)
+    state.town.close_today(edit rng, noon)
+    proposal = proposal_of(state.town, [choice(1, 50), choice(2, 25), choice(181, 25)])
+    state.valuations.put(("bo", 32), proposal.check(state.town, noon))
+  })
+}
+
+test "a valuation is refused at the deadline, even if the day hasn't been closed yet" {
+  var state = sample_state()
+  proposal = plain_proposal(state.town)
+  expect state.submit(saved_state.fake_tx("bo", noon + 12h), 31, proposal) fails error.Error {
+    status: 409,
+    ..,
+  }
+}
+
+test "a leaver's rows are deleted, and nobody else's are" {
+  var state = sample_state(), tx = saved_state.fake_tx("ann", noon)
+  state.valuations.put(("bo", 31), valuation_in(state.town))
+  state.remove_member(edit tx, "ann")
+  expect state.trainees.all().keys() == ["bo"] and state.valuations.all().keys() == [("bo", 31)]
 }

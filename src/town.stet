@@ -44,6 +44,13 @@ pub fn Town.today(self) -> DayNumber { @days.size() }
 pub fn Town.day(self, number: DayNumber) -> Day? { @days.get(number) }
 pub fn Town.sale(self, id: SaleId) -> Sale? { @sales.get(id) }
 
+// The deadline counts even if the job that closes the day is late.
+pub fn Town.is_open(self, number: DayNumber, now: Moment) -> Bool {
+  claim result == (@days.row(number) is some(row) and row.sale is none and now < row.closes_at)
+
+  @days.get(number) is some(day) and day.sale is none and now < day.closes_at
+}
+
 pub fn Town.latest_sales(self) -> store.Iter<SaleId, Sale> {
   from self
   claim not result.has_started

@@ -1,0 +1,48 @@
+// A trainee's own valuations.
+import error
+import server/http { Request, Response, SignedIn }
+import server/verbs { Verbs }
+import /src/state { database }
+import /src/town { DayNumber }
+import /src/valuations { Proposal, Refusal }
+import ./paging { Page, Wanted }
+import ./replies { ValuationReply }
+
+pub fn add_routes(edit router: http.Router<Text>) {
+  router.write("PUT /days/:day/valuation", submit)
+  router.read("GET /days/:day/valuation", show)
+  router.read("GET /valuations", list)
+}
+
+fn submit(
+  caller: SignedIn<Text>,
+  request: Request,
+  day: DayNumber,
+  proposal: Proposal,
+) -> Response {
+  database.write(request, caller, (state, tx) => {
+    valuation = state.submit(tx, day, proposal) catch Refusal(refusal) { fail explain(refusal) }
+    http.json_of(200, ValuationReply(day, valuation))
+  })
+}
+
+fn explain(refusal: Refusal) -> error.Error {
+  match refusal {
+    :not_completed(id) => error.new(422, "Sale {id} isn't a completed sale.", "sale_not_completed")
+    :repeated_sale => error.new(422, "Choose three different sales.", "repeated_sale")
+    :weights_come_to(sum) => error.new(422, "The weights come to {sum}, not 100.", "wrong_weights")
+    :adds_up_to(sum) => error.new(422, "The adjusted prices add up to {sum}.", "does_not_add_up")
+  }
+}
+
+fn show(caller: SignedIn<Text>, day: DayNumber) -> ValuationReply {
+  state = database.state()
+  ValuationReply(day, error.found(state.own_valuation(caller, day)))
+}
+
+fn list(caller: SignedIn<Text>, request: Request, wanted: Wanted) -> Page<ValuationReply> {
+  database.read(request, state => {
+    Page(state.own_valuations(caller)
+      .page(wanted.from, wanted.limit, ((_, day), valuation) => { ValuationReply(day, valuation) }))
+  })
+}
