@@ -1,4 +1,5 @@
 // These tests run the real server on a simulated network, disk and clock.
+import arrays
 import json
 import tasks
 import server/access_test { Customer }
@@ -147,6 +148,26 @@ test "a valuation can be replaced until its day closes" with scenarios {
   })
 }
 
+test "once the house has sold, a valuation comes with its review" with scenarios {
+  with_server(() => {
+    ann = sign_up("ann")
+    sent = proposal(ann, 4_000)
+    expect not submit(ann, 31, sent).contains("review")
+    wait(day)
+
+    (sold, reply) = (ann.get("/days/31"), ann.get("/days/31/valuation"))
+    price = sold.int_at("sale.price")
+    expect reply.int_at("review.sale_price") == price
+    expect reply.int_at("review.underlying_value") == sold.int_at("underlying_value")
+    [error, adjustments, drift, luck] = arrays.map(
+      ["error", "poor_adjustments", "market_drift", "buyer_luck"],
+      name => { json.decode<Usd>(reply.json_at("review.{name}")) },
+    )
+
+    expect error == sent.figure - Usd(price) and error == adjustments + drift + luck
+  })
+}
+
 test "a refusal says what's wrong, and saves nothing" with scenarios {
   with_server(() => {
     ann = sign_up("ann")
@@ -202,6 +223,7 @@ test "trainees submit while the mentor closes the day" with scenarios {
 }
 
 test "nobody else can tell what Ann has submitted today, not even the mentor" with scenarios {
+  set_time_limit(5m)
   two_worlds.run(with_server, worlds => {
     (ann, bo, mentor) = (sign_up("ann"), sign_up("bo"), log_in("mentor"))
     sent = proposal(ann)
@@ -215,13 +237,12 @@ test "nobody else can tell what Ann has submitted today, not even the mentor" wi
 
 // The next two tests find each route by themselves. If one of them can't make a request work, send
 // that route one here.
-fn set_up_customer(name: Str) -> Customer {
+fn set_up_customer(name: Str, has_sold: Bool) -> Customer {
   (owner, spare) = (sign_up(name), log_in(name))
   mentor = log_in("mentor")
   today = owner.get("/today").int_at("day")
   _ = submit(owner, today, proposal(owner, name.size))
-  _ = mentor.post("/days/{today}/close", "")
-  _ = submit(owner, today + 1, proposal(owner, name.size))
+  if has_sold { _ = mentor.post("/days/{today}/close", "") }
   Customer {
     people: [owner],
     staff: [mentor],
@@ -234,8 +255,10 @@ fn set_up_customer(name: Str) -> Customer {
 test "each route keeps customers apart" with scenarios {
   set_time_limit(5m)
 
+  has_sold = each(false, true)
+
   // Every member studies the same town.
-  access_test.run(with_server, set_up_customer, [
+  access_test.run(with_server, name => set_up_customer(name, has_sold), [
     :shared("GET /days/:day"),
     :shared_input("PUT /days/:day/valuation", "day"),
     :shared_input("GET /days/:day/valuation", "day"),

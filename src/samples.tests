@@ -1,9 +1,11 @@
 // Samples for the tests to share.
+import arrays
 import random
 import ./houses { Feature, House }
+import ./reviews { Evidence }
 import ./tastes { Tastes }
 import ./town { Town }
-import ./valuations { Adjustments, Choice, Proposal, Usd, Weight }
+import ./valuations { Adjustments, Choice, Comparison, Proposal, Usd, Valuation, Weight }
 
 pub fn sample_tastes() -> Tastes {
   Tastes { land: 80_000, space: 2_000, condition: 10_000, quiet: 5_000, schools: 15_000 }
@@ -35,4 +37,18 @@ pub fn proposal_of(town: Town, comparisons: [Choice; 3]) -> Proposal {
   })
 
   Proposal { figure: Usd.units(cents), comparisons }
+}
+
+// A valuation that weights the evidence's three sales at 50%, 25% and 25%.
+pub fn valuation_of(evidence: Evidence, adjustments: [Adjustments; 3]) -> Valuation {
+  weights: [Weight; 3] = [50, 25, 25]
+  comparisons = arrays.map([0, 1, 2], i => Comparison {
+    sale: i + 1,
+    price: evidence.compared[i].price,
+    weight: weights[i],
+    adjustments: adjustments[i],
+  })
+
+  figure = Usd.units(comparisons.sum(it => it.weight * it.adjusted_price()))
+  Valuation(figure, comparisons, noon)
 }

@@ -68,8 +68,18 @@ pub fn Town.revealed_value(self, number: DayNumber) -> Value? {
   }
 
   day = try @days.get(number)
-  if day.sale is none { return none }
-  @tastes_on(number).value_of(day.house)
+  (try @past_tastes(number)).value_of(day.house)
+}
+
+// The tastes of a day that has closed. They're for working out reviews, and are never sent.
+pub fn Town.past_tastes(self, number: DayNumber) -> Tastes? {
+  claim if @days.row(number) is some(day) and day.sale is not none {
+    result == @tastes.row(number)
+  } else {
+    result is none
+  }
+
+  if @days.get(number)?.sale is none { none } else { @tastes_on(number) }
 }
 
 fn Town.tastes_on(self, number: DayNumber) -> Tastes {

@@ -61,7 +61,21 @@ pub Valuation is store.Row
 
 pub type Refusal = not_completed(SaleId) | repeated_sale | weights_come_to(Int) | adds_up_to(Usd)
 
-// The only way to make a Valuation.
+pub fn Valuation.new(figure: Figure, comparisons: [Comparison; 3], now: Moment) -> Valuation
+    fails Refusal {
+  [first, second, third] = comparisons
+  if first.sale == second.sale or first.sale == third.sale or second.sale == third.sale {
+    fail Refusal.repeated_sale
+  }
+
+  weights = comparisons.sum(it => it.weight)
+  if weights != 100 { fail Refusal.weights_come_to(weights) }
+
+  total = Usd.units(comparisons.sum(it => it.weight * it.adjusted_price()))
+  if total != figure { fail Refusal.adds_up_to(total) }
+  Valuation { figure, comparisons, submitted_at: now }
+}
+
 pub fn Proposal.check(self, town: Town, now: Moment) -> Valuation fails Refusal {
   claim succeeds == is_sound(self, town, now)
   claim if succeeds {
@@ -72,18 +86,8 @@ pub fn Proposal.check(self, town: Town, now: Moment) -> Valuation fails Refusal 
     }
   }
 
-  [first, second, third] = @comparisons
-  if first.sale == second.sale or first.sale == third.sale or second.sale == third.sale {
-    fail Refusal.repeated_sale
-  }
-
-  comparisons = [first.look_up(town, now), second.look_up(town, now), third.look_up(town, now)]
-  weights = comparisons.sum(it => it.weight)
-  if weights != 100 { fail Refusal.weights_come_to(weights) }
-
-  total = Usd.units(comparisons.sum(it => it.weight * it.adjusted_price()))
-  if total != @figure { fail Refusal.adds_up_to(total) }
-  Valuation { figure: @figure, comparisons, submitted_at: now }
+  [a, b, c] = @comparisons
+  Valuation(@figure, [a.look_up(town, now), b.look_up(town, now), c.look_up(town, now)], now)
 }
 
 fn Choice.look_up(self, town: Town, now: Moment) -> Comparison fails Refusal {

@@ -1,6 +1,7 @@
-// How a valuation is sent.
+// How a valuation and its review are sent.
 import json { Json }
-import /src/town { DayNumber, SaleId }
+import /src/reviews { Evidence }
+import /src/town { DayNumber, SaleId, Town }
 import /src/valuations { Adjustments, Usd, Valuation }
 
 pub data ComparisonReply {
@@ -11,14 +12,45 @@ pub data ComparisonReply {
   weight: Int,
 }
 
+// `error` is the figure less the price, and the next three add up to it.
+pub data ReviewReply {
+  sale_price: Int,
+  underlying_value: Int,
+  error: Usd,
+  poor_adjustments: Usd,
+  market_drift: Usd,
+  buyer_luck: Usd,
+  buyer_luck_in_comparisons: Usd,
+}
+
+fn ReviewReply.new(evidence: Evidence, valuation: Valuation) -> ReviewReply {
+  claim result.error.units == valuation.figure.units - 100 * result.sale_price
+  claim result.error.units
+    == result.poor_adjustments.units + result.market_drift.units + result.buyer_luck.units
+
+  parts = evidence.split_error(valuation)
+  ReviewReply {
+    sale_price: evidence.subject.price,
+    underlying_value: evidence.subject.value(),
+    error: valuation.figure - Usd(evidence.subject.price),
+    poor_adjustments: parts.poor_adjustments,
+    market_drift: parts.market_drift,
+    buyer_luck: parts.luck_in_comparisons + parts.luck_in_sale,
+    buyer_luck_in_comparisons: parts.luck_in_comparisons,
+  }
+}
+
 pub data ValuationReply is Json {
   day: DayNumber,
   figure: Usd,
   comparisons: List<ComparisonReply>,
   submitted_at: Moment,
+  review: ReviewReply?,  // once the house has sold
 }
 
-pub fn ValuationReply.new(day: DayNumber, valuation: Valuation) -> ValuationReply {
+pub fn ValuationReply.new(town: Town, day: DayNumber, valuation: Valuation) -> ValuationReply {
+  claim (result.review is not none) == (town.day(day)?.sale is not none)
+
   ValuationReply {
     day,
     figure: valuation.figure,
@@ -30,5 +62,6 @@ pub fn ValuationReply.new(day: DayNumber, valuation: Valuation) -> ValuationRepl
       weight: it.weight,
     }),
     submitted_at: valuation.submitted_at,
+    review: reviews.gather(town, day, valuation).map(evidence => ReviewReply(evidence, valuation)),
   }
 }

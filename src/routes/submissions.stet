@@ -22,7 +22,7 @@ fn submit(
 ) -> Response {
   database.write(request, caller, (state, tx) => {
     valuation = state.submit(tx, day, proposal) catch Refusal(refusal) { fail explain(refusal) }
-    http.json_of(200, ValuationReply(day, valuation))
+    http.json_of(200, ValuationReply(state.town, day, valuation))
   })
 }
 
@@ -37,12 +37,13 @@ fn explain(refusal: Refusal) -> error.Error {
 
 fn show(caller: SignedIn<Text>, day: DayNumber) -> ValuationReply {
   state = database.state()
-  ValuationReply(day, error.found(state.own_valuation(caller, day)))
+  ValuationReply(state.town, day, error.found(state.own_valuation(caller, day)))
 }
 
 fn list(caller: SignedIn<Text>, request: Request, wanted: Wanted) -> Page<ValuationReply> {
   database.read(request, state => {
-    Page(state.own_valuations(caller)
-      .page(wanted.from, wanted.limit, ((_, day), valuation) => { ValuationReply(day, valuation) }))
+    Page(state.own_valuations(caller).page(wanted.from, wanted.limit, ((_, day), valuation) => {
+      ValuationReply(state.town, day, valuation)
+    }))
   })
 }
