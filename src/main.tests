@@ -5,7 +5,7 @@ import tasks
 import server/access_test { Customer }
 import server/request_search
 import server/scenarios {
-  Reply, TestClient, anonymous, as_user, day, kill, move_clock, start, wait,
+  Reply, TestClient, anonymous, as_user, becomes_true, day, kill, move_clock, start, wait,
 }
 import server/two_worlds
 import ./samples { choice }
@@ -168,6 +168,83 @@ test "once the house has sold, a valuation comes with its review" with scenarios
   })
 }
 
+// Submits a valuation for today whose figure is exactly this many dollars.
+fn state_figure(client: TestClient, dollars: Int) {
+  added = dollars - proposal(client).figure.to_int(:down)
+  expect submit(client, client.get("/today").int_at("day"), proposal(client, added)).status() == 200
+}
+
+fn close_today(mentor: TestClient) -> Reply {
+  mentor.post("/days/{mentor.get("/today").int_at("day")}/close", "")
+}
+
+test "whoever is nearest the underlying value wins, even if another is nearer the price"
+    with scenarios {
+  with_server(() => {
+    mentor = log_in("mentor")
+    trainees = List.filled_by(9, i => sign_up("trainee{i}"))
+    figures = List.filled_by(9, i => 220_000 + 40_000 * i)
+    var upsets = 0
+    for number in 31..61 {
+      for i, trainee in trainees { state_figure(trainee, figures[i]) }
+      expect mentor.get("/days/{number}/ranking").text_at("error") == "day_open"
+
+      sold = close_today(mentor)
+      (value, price) = (sold.int_at("underlying_value"), sold.int_at("sale.price"))
+      winner = figures.find_min_by(figure => (figure - value).abs()) else panic("nine played")
+      ranking = trainees[winner].get("/days/{number}/ranking")
+      expect ranking.text_at("items.0.name") == "trainee{winner}"
+        and ranking.int_at("you.rank") == 1
+      expect ranking.json_at("you.miss") == "{(figures[winner] - value).abs()}.00"
+      if figures.find_min_by(figure => (figure - price).abs()) != winner { upsets += 1 }
+    }
+
+    expect upsets > 0
+  })
+}
+
+test "ties share a rank, and a ranking has the caller's row on any page" with scenarios {
+  with_server(() => {
+    (cy, bo, ann, mentor) = (sign_up("cy"), sign_up("bo"), sign_up("ann"), log_in("mentor"))
+    for (trainee, dollars) in [(cy, 5_000_000), (bo, 4_000_000), (ann, 4_000_000)] {
+      state_figure(trainee, dollars)
+    }
+
+    _ = close_today(mentor)
+    ranking = cy.get("/days/31/ranking?skip=1&limit=1")
+    expect ranking.int_at("players") == 3 and ranking.int_at("items.size") == 1
+    expect ranking.text_at("items.0.name") == "bo" and ranking.int_at("items.0.rank") == 1
+    expect ranking.int_at("you.rank") == 3
+    expect cy.get("/days/31/ranking?skip=99").int_at("items.size") == 0
+    expect cy.get("/days/30/ranking").int_at("players") == 0
+    expect cy.get("/days/33/ranking").status() == 404
+
+    expect ann.delete("/me").status() == 204
+    expect becomes_true(1m, () => cy.get("/days/31/ranking").int_at("you.rank") == 2)
+  })
+}
+
+test "the overall ranking adds up the points of the last thirty closed days" with scenarios {
+  with_server(() => {
+    (ann, bo, mentor) = (sign_up("ann"), sign_up("bo"), log_in("mentor"))
+    var earned = List<Int>()
+    for number in 31..=62 {
+      state_figure(ann, 380_000)
+      if number == 31 { state_figure(bo, 5_000_000) }
+      _ = close_today(mentor)
+      earned.push(ann.get("/days/{number}/ranking").int_at("you.points"))
+
+      ranking = ann.get("/ranking")
+      expect ranking.int_at("you.points") == earned.last_items(30).sum()
+      expect ranking.int_at("you.days_played") == min(earned.size, 30)
+      expect ranking.text_at("items.0.name") == "ann"
+      expect ranking.int_at("players") == if number <= 60 { 2 } else { 1 }
+    }
+
+    expect earned.sum() > 0
+  })
+}
+
 test "a refusal says what's wrong, and saves nothing" with scenarios {
   with_server(() => {
     ann = sign_up("ann")
@@ -224,7 +301,9 @@ test "trainees submit while the mentor closes the day" with scenarios {
 
 test "nobody else can tell what Ann has submitted today, not even the mentor" with scenarios {
   set_time_limit(5m)
-  two_worlds.run(with_server, worlds => {
+
+  // Closing the day is meant to tell.
+  two_worlds.run(with_server, except: ["POST /days/:day/close"], worlds => {
     (ann, bo, mentor) = (sign_up("ann"), sign_up("bo"), log_in("mentor"))
     sent = proposal(ann)
     _ = worlds.secretly(
@@ -262,6 +341,8 @@ test "each route keeps customers apart" with scenarios {
     :shared("GET /days/:day"),
     :shared_input("PUT /days/:day/valuation", "day"),
     :shared_input("GET /days/:day/valuation", "day"),
+    :shared("GET /days/:day/ranking"),
+    :shared_reply("GET /ranking"),
     :shared_reply("GET /today"),
     :shared_reply("GET /sales"),
   ])

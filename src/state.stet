@@ -6,7 +6,7 @@ import random { Rng }
 import server/saved_state { Tx }
 import server/store
 import ./town { DayNumber, Town }
-import ./valuations { Proposal, Valuation }
+import ./valuations { Figure, Proposal, Valuation }
 
 pub data Trainee { name: Text }
 
@@ -83,7 +83,8 @@ pub fn State.found_town(edit self, tx: Tx) {
 
 // Naming the day means that a repeated or late request can't close the next one too.
 pub fn State.close_day(edit self, tx: Tx, number: DayNumber) {
-  if error.found(@town.day(number)).sale is not none { fail day_closed() }
+  _ = error.found(@town.day(number))
+  if @town.is_closed(number) { fail day_closed() }
   var rng = fresh_rng()
   @town.close_today(edit rng, tx.now)
 }

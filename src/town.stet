@@ -44,6 +44,8 @@ pub fn Town.today(self) -> DayNumber { @days.size() }
 pub fn Town.day(self, number: DayNumber) -> Day? { @days.get(number) }
 pub fn Town.sale(self, id: SaleId) -> Sale? { @sales.get(id) }
 
+pub fn Town.is_closed(self, number: DayNumber) -> Bool { @days.get(number)?.sale is not none }
+
 // The deadline counts even if the job that closes the day is late.
 pub fn Town.is_open(self, number: DayNumber, now: Moment) -> Bool {
   claim result == (@days.row(number) is some(row) and row.sale is none and now < row.closes_at)
@@ -79,7 +81,7 @@ pub fn Town.past_tastes(self, number: DayNumber) -> Tastes? {
     result is none
   }
 
-  if @days.get(number)?.sale is none { none } else { @tastes_on(number) }
+  if @is_closed(number) { @tastes_on(number) } else { none }
 }
 
 fn Town.tastes_on(self, number: DayNumber) -> Tastes {
