@@ -1,5 +1,6 @@
 // How a valuation and its review are sent.
 import json { Json }
+import /src/biases
 import /src/reviews { Evidence }
 import /src/town { DayNumber, SaleId, Town }
 import /src/valuations { Adjustments, Usd, Valuation }
@@ -21,6 +22,7 @@ pub data ReviewReply {
   market_drift: Usd,
   buyer_luck: Usd,
   buyer_luck_in_comparisons: Usd,
+  biases: List<Text>,
 }
 
 fn ReviewReply.new(evidence: Evidence, valuation: Valuation) -> ReviewReply {
@@ -37,6 +39,7 @@ fn ReviewReply.new(evidence: Evidence, valuation: Valuation) -> ReviewReply {
     market_drift: parts.market_drift,
     buyer_luck: parts.luck_in_comparisons + parts.luck_in_sale,
     buyer_luck_in_comparisons: parts.luck_in_comparisons,
+    biases: biases.shown_by(valuation, evidence).map(bias => bias.code()),
   }
 }
 

@@ -1,0 +1,80 @@
+// The habits that a valuation shows, and which of them keep returning.
+import ./houses { Feature }
+import ./reviews { Evidence }
+import ./valuations { Usd, Valuation }
+
+// A new valuation pushes the oldest out, so a habit that's been dropped stops being reported.
+pub const recent_valuations = 10
+const min_recurrences = 3
+
+pub type Bias =
+  | overvalues(Feature)
+  | undervalues(Feature)
+  | adjusts_high  // Taken together, the adjustments left the figure too high.
+  | adjusts_low
+  | stale_sales      // The market had moved a long way since the chosen sales.
+  | eccentric_sales  // The chosen sales' buyers paid far from their values.
+
+pub fn Bias.code(self) -> Text {
+  match self {
+    :overvalues(feature) => "overvalues_{feature.name}"
+    :undervalues(feature) => "undervalues_{feature.name}"
+    :adjusts_high => "adjusts_high"
+    :adjusts_low => "adjusts_low"
+    :stale_sales => "stale_sales"
+    :eccentric_sales => "eccentric_sales"
+  }
+}
+
+fn Bias.opposite(self) -> Bias? {
+  match self {
+    :overvalues(feature) => :undervalues(feature)
+    :undervalues(feature) => :overvalues(feature)
+    :adjusts_high => :adjusts_low
+    :adjusts_low => :adjusts_high
+    :stale_sales | :eccentric_sales => none
+  }
+}
+
+pub fn shown_by(valuation: Valuation, evidence: Evidence) -> List<Bias> {
+  var shown = Feature.all.filter_map(feature => feature_bias(valuation, evidence, feature))
+  parts = evidence.split_error(valuation)
+  one_percent = Usd.units(evidence.subject.value())
+  if parts.poor_adjustments > one_percent * 2 { shown.push(:adjusts_high) }
+  if parts.poor_adjustments < one_percent * -2 { shown.push(:adjusts_low) }
+  if parts.market_drift.abs() > one_percent * 2 { shown.push(:stale_sales) }
+  if parts.luck_in_comparisons.abs() > one_percent * 3 { shown.push(:eccentric_sales) }
+  shown
+}
+
+// To overvalue a feature is to make too much of a difference in it, whichever house is the better.
+// A fifth of the fair amount is let off, and so is anything up to 0.25% of the house's value.
+fn feature_bias(valuation: Valuation, evidence: Evidence, feature: Feature) -> Bias? {
+  subject = evidence.subject
+  fair = evidence.weigh(valuation, (_, past) => subject.fair_adjustment(past.house, feature).abs())
+  made = evidence.weigh(valuation, (comparison, past) => {
+    amount = comparison.adjustments.amount(feature)
+    direction = subject.fair_adjustment(past.house, feature).sign()
+    if direction == 0 { amount.abs() } else { amount * direction }
+  })
+
+  allowance = max(fair.units / 5, subject.value() / 4)
+  if made.units > fair.units + allowance { return :overvalues(feature) }
+  if made.units < fair.units - allowance { return :undervalues(feature) }
+  none
+}
+
+pub data Recurrence { bias: Bias, times: Int }
+
+// `shown` has the biases of a trainee's recent valuations, run together. One keeps returning if
+// it's there at least three times more than its opposite, since erring both ways is noise and not a
+// habit. The commonest come first.
+pub fn recurring(shown: [Bias]) -> List<Recurrence> {
+  Set.of(shown)
+    .filter_map(bias => {
+      times = shown.count(it => it == bias)
+      opposed = shown.count(it => it == bias.opposite())
+      if times - opposed >= min_recurrences { Recurrence { bias, times } } else { none }
+    })
+    .sorted_by(it => (-it.times, it.bias.code()))
+}

@@ -1,0 +1,72 @@
+import ./houses { House }
+import ./reviews { PastSale }
+import ./samples { sample_house, sample_tastes, valuation_of }
+import ./tastes { Tastes }
+import ./valuations { Adjustments }
+
+// The biases of a trainee who compares the $370,000 sample with three sales like `past`.
+fn biases_with(past: PastSale, made: Adjustments = Adjustments {}) -> List<Text> {
+  evidence = Evidence { subject: sold_fairly(sample_house()), compared: [past, past, past] }
+  shown_by(valuation_of(evidence, [made, made, made]), evidence).map(bias => bias.code())
+}
+
+fn sold_fairly(house: House, tastes: Tastes = sample_tastes()) -> PastSale {
+  PastSale { house, price: tastes.value_of(house), tastes }
+}
+
+test "a feature is overvalued or undervalued, whichever house has more of it" {
+  // The fair adjustment is $20,000 one way or the other.
+  (space, sign) = each((90, 1), (110, -1))
+  past = sold_fairly(House { ..sample_house(), space })
+  expect biases_with(past, Adjustments { space: sign * each(16_000, 20_000, 24_000) }) == []
+  expect biases_with(past, Adjustments { space: sign * 24_001 }) == ["overvalues_space"]
+  expect biases_with(past, Adjustments { space: sign * 15_999 }) == ["undervalues_space"]
+}
+
+test "each feature is judged by itself, even if the mistakes cancel out" {
+  past = sold_fairly(House { ..sample_house(), condition: 2, quiet: 2, schools: 2 })
+  expect biases_with(past, Adjustments { condition: 10_000, quiet: 20_000 })
+    == ["overvalues_quiet", "undervalues_schools"]
+}
+
+test "adjusting the wrong way undervalues a feature" {
+  past = sold_fairly(House { ..sample_house(), condition: 2 })
+  expect biases_with(past, Adjustments { condition: -10_000 })
+    == ["undervalues_condition", "adjusts_low"]
+}
+
+test "adjusting for a difference that isn't there overvalues the feature" {
+  same = sold_fairly(sample_house())
+  expect biases_with(same, Adjustments { quiet: 925 }) == []
+  expect biases_with(same, Adjustments { quiet: each(926, -926, 7_400) }) == ["overvalues_quiet"]
+  expect biases_with(same, Adjustments { quiet: 7_401 }) == ["overvalues_quiet", "adjusts_high"]
+}
+
+test "stale and eccentric sales are told apart from poor adjustments" {
+  (house, sign) = (sample_house(), each(1, -1))
+  then = sample_tastes()
+  expect biases_with(sold_fairly(house, Tastes { ..then, land: 80_000 + sign * 7_400 })) == []
+  expect biases_with(sold_fairly(house, Tastes { ..then, land: 80_000 + sign * 7_401 }))
+    == ["stale_sales"]
+  expect biases_with(PastSale { house, tastes: then, price: 370_000 + sign * 11_100 }) == []
+  expect biases_with(PastSale { house, tastes: then, price: 370_000 + sign * 11_101 })
+    == ["eccentric_sales"]
+}
+
+expect recurring([]) == [] and recurring([:stale_sales, :stale_sales]) == []
+
+test "a bias keeps returning if it outnumbers its opposite by three" {
+  (habit, other) = each(
+    (Bias.adjusts_high, Bias.adjusts_low),
+    (Bias.adjusts_low, Bias.adjusts_high),
+    (Bias.overvalues(:quiet), Bias.undervalues(:quiet)),
+    (Bias.undervalues(:space), Bias.overvalues(:space)),
+  )
+  expect recurring([habit, other, habit, habit]) == []
+  expect recurring([habit, other, habit, habit, habit]) == [Recurrence { bias: habit, times: 4 }]
+}
+
+test "the commonest bias comes first" {
+  shown = List.filled(3, Bias.overvalues(:quiet)) + List.filled(5, Bias.undervalues(:space))
+  expect recurring(shown).map(it => it.times) == [5, 3]
+}
