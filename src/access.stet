@@ -2,7 +2,17 @@
 // functions.
 part of state
 
-import server/http { SignedIn }
+import server/http { SignedIn, Staff }
+
+// Any member may know who is in the class.
+pub fn State.is_trainee(self, id: Str) -> Bool { @trainees.has(id) }
+
+pub fn State.roster(self) -> store.Iter<Text, Trainee> {
+  from self
+  claim not result.has_started
+
+  @trainees.all()
+}
 
 pub fn State.own_valuation(self, caller: SignedIn<Text>, day: DayNumber) -> Valuation? {
   @valuations.get((caller.id, day))
@@ -16,9 +26,6 @@ pub fn State.own_valuations(self, caller: SignedIn<Text>) -> store.Iter<Entry, V
   @valuations.all().under(caller.id).reversed()
 }
 
-// Every trainee, with their id. Any member may know who is in the class.
-pub fn State.roster(self) -> List<(Text, Trainee)> { @trainees.all().to_list() }
-
 // For the rankings. A figure is nobody else's business until its house has sold.
 pub fn State.closed_figure(self, trainee_id: Str, day: DayNumber) -> Figure? {
   claim if @town.day(day)?.sale is none {
@@ -28,4 +35,16 @@ pub fn State.closed_figure(self, trainee_id: Str, day: DayNumber) -> Figure? {
   }
 
   if @town.is_closed(day) { @valuations.get((trainee_id, day))?.figure } else { none }
+}
+
+// A trainee's valuations before today's, newest first.
+pub fn State.closed_valuations(
+  self,
+  _mentor: Staff<Text>,
+  trainee_id: Str,
+) -> store.Iter<Entry, Valuation> {
+  from self
+  claim not result.has_started
+
+  @valuations.all().under(trainee_id).before((trainee_id, @town.today())).reversed()
 }

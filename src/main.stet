@@ -12,6 +12,7 @@ import server/rules
 import server/saved_state
 import ./routes/accounts
 import ./routes/days
+import ./routes/mentor
 import ./routes/rankings
 import ./routes/submissions
 import ./state { database }
@@ -23,6 +24,7 @@ fn add_routes(edit router: http.Router<Text>) {
   days.add_routes(edit router)
   submissions.add_routes(edit router)
   rankings.add_routes(edit router)
+  mentor.add_routes(edit router)
   router.health("/healthz", () => true)
 }
 

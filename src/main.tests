@@ -245,6 +245,54 @@ test "the overall ranking adds up the points of the last thirty closed days" wit
   })
 }
 
+// The recurring biases of the first trainee that the mentor is shown.
+fn recurring_biases(mentor: TestClient) -> Text {
+  mentor.get("/mentor/trainees").json_at("items.0.recurring")
+}
+
+test "the mentor sees a bias once it keeps returning, and until it's dropped" with scenarios {
+  with_server(() => {
+    (ann, mentor) = (sign_up("ann"), log_in("mentor"))
+    for days in 1..=3 {
+      state_figure(ann, 4_000_000)
+      expect not recurring_biases(mentor).contains("adjusts_high")
+      _ = close_today(mentor)
+      expect mentor.get("/mentor/trainees").int_at("items.0.reviewed") == days
+    }
+
+    expect recurring_biases(mentor).contains(`{"bias":"adjusts_high","times":3}`)
+    expect ann.get("/days/33/valuation").json_at("review.biases").contains("adjusts_high")
+    expect mentor.get("/mentor/biases").contains(`{"bias":"adjusts_high","trainees":1}`)
+
+    for _ in 0..10 {
+      state_figure(ann, 1)
+      _ = close_today(mentor)
+    }
+
+    expect recurring_biases(mentor).contains(`{"bias":"adjusts_low","times":10}`)
+    expect mentor.get("/mentor/trainees").int_at("items.0.reviewed") == 10
+    expect not mentor.get("/mentor/biases").contains("adjusts_high")
+  })
+}
+
+test "only the mentor sees a trainee's reviews, and not today's valuation" with scenarios {
+  with_server(() => {
+    (ann, bo, mentor) = (sign_up("ann"), sign_up("bo"), log_in("mentor"))
+    for trainee in [ann, bo] { state_figure(trainee, 400_000) }
+    _ = close_today(mentor)
+    state_figure(ann, 400_000)
+
+    path = "/mentor/trainees/{ann.get("/me").text_at("id")}/valuations"
+    seen = mentor.get(path)
+    expect seen.int_at("items.size") == 1
+    expect seen.json_at("items.0") == ann.get("/days/31/valuation").body
+    expect mentor.get("/mentor/trainees/nobody/valuations").status() == 404
+    for route in [path, "/mentor/trainees", "/mentor/biases"] {
+      expect bo.get(route).status() == 403
+    }
+  })
+}
+
 test "a refusal says what's wrong, and saves nothing" with scenarios {
   with_server(() => {
     ann = sign_up("ann")
@@ -325,7 +373,7 @@ fn set_up_customer(name: Str, has_sold: Bool) -> Customer {
   Customer {
     people: [owner],
     staff: [mentor],
-    staff_only: ["/days/:day/close"],
+    staff_only: ["/days/:day/close", "/mentor/*"],
     leavers: [(spare, spare.new_request("POST", "/logout", ""))],
   }
 }

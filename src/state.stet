@@ -100,7 +100,7 @@ pub fn State.enroll(edit self, tx: Tx, name: Str) { @trainees.insert(tx.user_id,
 
 // A second valuation on the same day replaces the first.
 pub fn State.submit(edit self, tx: Tx, day: DayNumber, proposal: Proposal) -> Valuation {
-  if not @trainees.has(tx.user_id) { fail error.forbidden("Only a trainee can play.") }
+  if not @is_trainee(tx.user_id) { fail error.forbidden("Only a trainee can play.") }
   _ = error.found(@town.day(day))
   if not @town.is_open(day, tx.now) { fail day_closed() }
 

@@ -43,8 +43,9 @@ fn show_day(caller: SignedIn<Text>, request: Request, day: DayNumber, wanted: Wa
       fail error.conflict("That house hasn't sold yet.", code: "day_open")
     }
 
-    standings =
-      state.roster().filter_map(((id, trainee)) => day_standing(state, day, id, trainee.name))
+    standings = state.roster()
+      .to_list()
+      .filter_map(((id, trainee)) => day_standing(state, day, id, trainee.name))
     Ranking(standings, caller.id, wanted)
   })
 }
@@ -67,8 +68,9 @@ fn day_standing(state: State, day: DayNumber, id: Str, name: Str) -> Standing? {
 
 fn show_season(caller: SignedIn<Text>, request: Request, wanted: Wanted) -> Ranking {
   database.read(request, state => {
-    standings =
-      state.roster().filter_map(((id, trainee)) => season_standing(state, id, trainee.name))
+    standings = state.roster()
+      .to_list()
+      .filter_map(((id, trainee)) => season_standing(state, id, trainee.name))
     Ranking(standings, caller.id, wanted)
   })
 }
