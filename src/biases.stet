@@ -50,6 +50,14 @@ pub fn shown_by(valuation: Valuation, evidence: Evidence) -> List<Bias> {
 // To overvalue a feature is to make too much of a difference in it, whichever house is the better.
 // A fifth of the fair amount is let off, and so is anything up to 0.25% of the house's value.
 fn feature_bias(valuation: Valuation, evidence: Evidence, feature: Feature) -> Bias? {
+  // Neither drift nor luck can give a trainee a bias about a feature that they got right.
+  claim if every i in 0..3 {
+    valuation.comparisons[i].adjustments.amount(feature)
+      == evidence.subject.fair_adjustment(evidence.compared[i].house, feature)
+  } {
+    result is none
+  }
+
   subject = evidence.subject
   fair = evidence.weigh(valuation, (_, past) => subject.fair_adjustment(past.house, feature).abs())
   made = evidence.weigh(valuation, (comparison, past) => {

@@ -2,9 +2,9 @@
 // today's tastes.
 import random { Rng }
 import server/store
-import ./houses { House }
+import ./houses { Feature, House }
 import ./market { Market, Price }
-import ./tastes { Tastes, Value }
+import ./tastes { Tastes, Value, is_within_a_percent }
 
 const days_of_history = 30
 const other_sales_per_day = 5
@@ -102,6 +102,12 @@ pub fn Town.found(edit self, edit rng: Rng, now: Moment) {
 // Sells the day's house and a few others, and opens the next day. The buyers aren't drawn until
 // now, so no sale is stored before it's completed.
 pub fn Town.close_today(edit self, edit rng: Rng, now: Moment) {
+  claim @today() == (old self).today() + 1
+  claim @tastes.row(@today()) is some(next)
+    and @tastes.row(@today() - 1) is some(last)
+    and is_within_a_percent(next.land, last.land)
+    and every feature: Feature { is_within_a_percent(next.rate(feature), last.rate(feature)) }
+
   number = @today()
   var day = @days.get(number) else panic("the town has been founded")
   var market = @markets.get(number) else panic("today has a market")
