@@ -1,35 +1,98 @@
-// Checks the built server, with real sockets and files. It starts in an empty folder, with the
-// program's path in PROGRAM, a free port in PORT, and its address in URL.
+// Plays a season on the built server, with real sockets and files. It starts in an empty folder,
+// with the program's path in PROGRAM, a free port in PORT, and its address in URL.
 import exec
 import json { Json }
 import settings
 import unix
 import web
 
+const class_size = 20
+const largest_adjustment = 10_000_000
+const features: List<Text> = ["space", "condition", "quiet", "schools"]
+const mentor_name = "mentor"
+const password = "a long password"
+
+type Usd = Decimal(2)
+
 data Login is Json { name: Text, password: Text }
 data Joined is Json { token: Text }
-data Profile is Json { name: Text }
+data Choice { sale: Int, weight: Int, adjustments: Map<Text, Int> }
+data Proposal is Json { figure: Usd, comparisons: List<Choice> }
 
 // Starts the server, and waits until it says that it's ready.
 fn start() -> exec.Child {
   program = settings.program("PROGRAM") else panic("PROGRAM isn't set")
-  options = exec.Start { output: :pipe, error: :inherit, overrides: exec.any_environment() }
+  options = exec.Start {
+    output: :pipe,
+    error: :inherit,
+    settings: [
+      exec.EnvVar { name: "MENTOR_NAME", value: mentor_name },
+      exec.EnvVar { name: "MENTOR_PASSWORD", value: password },
+    ],
+    overrides: exec.any_environment(),
+  }
+
   :started(server) = exec.start(program, options) else panic("the server didn't start")
   if Exec.stream(server, :output)?.next() is none { panic("the server didn't start") }
   server
 }
 
-fn main() {
+// `path` is /join or /login.
+fn sign_in(path: Url, name: Str) -> web.Client {
   url = settings.url("URL") else panic("URL isn't set")
-  var api = web.Client { site: web.site(url) }, server = start()
-  login = Login { name: "ann", password: "a long password" }
-  token = api.post_json<Joined>("/join", json.encode(login)).token
+  var api = web.Client { site: web.site(url) }
+  token = api.post_json<Joined>(path, json.encode(Login { name, password })).token
   api.auth = web.bearer_from_secret(copy token, url)
+  api
+}
 
-  // The trainee is really on the disk.
+// Values the day's house from the three latest sales, making every adjustment `dollars`.
+fn submit(trainee: web.Client, day: Int, dollars: Int) {
+  var cents = 0, comparisons = List<Choice>()
+  sales = trainee.get("/sales?limit=3").json()
+  for i, weight in [98, 1, 1] {
+    sale = sales.at("items").item(i)
+    cents += weight * (sale.at("price").int() + 4 * dollars)
+    adjustments = Map.of(features, feature => (feature, dollars))
+    comparisons.push(Choice { sale: sale.at("id").int(), weight, adjustments })
+  }
+
+  body = json.encode(Proposal { figure: Usd.units(cents), comparisons })
+  _ = trainee.request("/days/{day}/valuation", web.Request { method: "PUT", body: :json(body) })
+}
+
+fn main() {
+  var server = start()
+  mentor = sign_in("/login", mentor_name)
+  var trainees = List<web.Client>()
+  for i in 0..class_size { trainees.push(sign_in("/join", "trainee{i}")) }
+
+  // The first trainee makes the largest adjustments that are allowed.
+  for _ in 0..30 {
+    day = mentor.get("/today").json().at("day").int()
+    for i, trainee in trainees {
+      submit(trainee, day, if i == 0 { largest_adjustment } else { 100 * i })
+    }
+
+    _ = mentor.post("/days/{day}/close", :empty)
+  }
+
+  ranking = trainees[0].get("/ranking?limit=200")
+  you = ranking.json()
+  if you.at("you").at("rank").int() != class_size { panic("the wildest trainee isn't last") }
+  if you.at("you").at("days_played").int() != 30 { panic("a valuation is missing") }
+  if not mentor.get("/mentor/trainees?limit=200")
+      .text()
+      .contains(`{"bias":"adjusts_high","times":10}`) {
+    panic("the mentor isn't shown the wildest trainee's bias")
+  }
+
+  // The season is really on the disk.
+  reviews = trainees[0].get("/valuations?limit=200")
   _ = exec.stop(server, :kill, 0s)
   server = start()
-  if api.get_json<Profile>("/me").name != "ann" { panic("the trainee is lost") }
+  if trainees[0].get("/ranking?limit=200").body != ranking.body { panic("the ranking has changed") }
+  if trainees[0].get("/valuations?limit=200").body != reviews.body { panic("a review has changed") }
 
   // On Windows, :term is a kill.
   stopped = exec.stop(server, :term, 10s)
