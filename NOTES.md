@@ -11,14 +11,37 @@ SPEC.md is a short brief, so these were decided without the owner.
   on the rankings. But past prices are what buyers really paid, and spotting an odd one is part of
   the game.
 - **When is morning?** At midnight UTC, for everyone. There is one town and one class per server.
+- **Who may join?** Anyone who can reach the server. Nothing stops one person from having two
+  accounts, and so two tries at a day.
 
 ## What must always hold
 1. My valuation rests only on three different sales that were completed before I submitted it.
 2. My adjusted prices add up exactly to the figure that I stated.
 3. I'm ranked by the house's underlying value. What its buyer paid never changes who wins.
 4. My error is split into poor adjustments, market drift and buyer luck with nothing left over, and
-   I'm not blamed for drift or luck.
+   neither drift nor luck is counted as a poor adjustment.
 5. Nobody sees the answer, or my valuation, while the day is open. Once it has closed, nobody can
-   change either one.
+   change either one, though my valuations are deleted if I leave.
 6. The town's tastes change only a little from one day to the next.
 7. Only the mentor and I see my reviews, and only I can submit for me.
+
+## Other rules
+- A day closes at the first midnight that's at least twelve hours after it opened.
+- The town waits while the server is down. The overdue day closes, and no others are skipped.
+- If the clock is set back, a sale that's dated in the future can't be used until its time comes.
+- The mentor can't play, and sees a valuation only once its day has closed.
+- A mentor's name has to be one that no member has, and the settings add it only once.
+- Everyone sees each player's name, points and miss for a closed day. Nobody is sent the tastes.
+- Equal scores share a rank, and are listed by name. A day that wasn't played earns nothing.
+- An adjustment that's left out is 0. One may be up to $10 million either way, and a figure has to
+  be above 0. Each weight is at least 1.
+- `overvalues_FEATURE` and `undervalues_FEATURE` mean making too much or too little of the
+  differences in it, by more than a fifth and by more than 0.25% of the house's value. Adjusting
+  where there's no difference overvalues it, and adjusting the wrong way undervalues it.
+- `adjusts_high` and `adjusts_low` mean poor adjustments of over 2% of the value, `stale_sales`
+  drift of over 2%, and `eccentric_sales` luck in the comparisons of over 3%.
+- A bias keeps returning if a trainee's last ten reviews show it at least three more times than its
+  opposite.
+- Most buyers pay within 4% of the underlying value, and one in twelve is 8% to 20% off. Prices are
+  rounded up to $100.
+- A house isn't sold again within thirty days, and its condition may change between sales.
