@@ -44,4 +44,4 @@ SPEC.md is a short brief, so these were decided without the owner.
   opposite.
 - Most buyers pay within 4% of the underlying value, and one in twelve is 8% to 20% off. Prices are
   rounded up to $100.
-- A house isn't sold again within thirty days, and its condition may change between sales.
+- At least thirty days pass between two sales of a house, and its condition may change meanwhile.

@@ -74,20 +74,20 @@ Proved:
 - Every saved valuation rests on three different sales that were completed before it was submitted,
   at their real prices, and its adjusted prices add up exactly to its figure. The check of a
   valuation's sales and sums accepts every one that meets those rules.
-- Only a trainee can save their own valuation, and only while its day is open. It then stays as it
-  is until they leave. Sales, closed days and each day's tastes never change.
+- Only a trainee can save their own valuation, and only while its day is open. After that, it stays
+  as it is until they leave. Sales, closed days and each day's tastes never change.
 - A review's three parts add up exactly to its error. Fair adjustments leave nothing in
-  `poor_adjustments`, and a feature that's adjusted fairly shows no bias. No choice of adjustments
-  changes drift or luck. Fetching the right sales and tastes for a review is only tested.
+  `poor_adjustments`, and show no bias about any feature. No choice of adjustments changes drift or
+  luck. Fetching the right sales and tastes for a review is only tested.
 - A trainee's score for a day is their figure's distance from the underlying value, and the rankings
   never read a sale. A closer figure never earns fewer points, and a better score always gets a
-  better rank. Sorting the rows and adding up thirty days are only tested.
-- The lookups that give out an underlying value, a review or another trainee's figure give nothing
-  until the day has closed.
+  better rank. Laying out the rows and adding up thirty days are only tested.
+- Looking up an underlying value, a review or a figure for the rankings gives nothing until the day
+  has closed.
 - No taste, and no house's value in the same condition, moves by more than 1% overnight.
 
-The first two are also checked whenever the server saves.
+The rules on who may save what, and when, are also checked at every write.
 
-Only tested: who can read which valuations, and that no reply gives away today's; the thresholds for
-biases and their recurrence; how houses and buyers are drawn; closing at midnight; and what survives
-races, crashes and disk faults.
+Only tested: the formula for a house's underlying value; who can read which valuations, and that no
+reply gives away today's; the thresholds for biases and their recurrence; how houses and buyers are
+drawn; closing at midnight; and what survives races, crashes and disk faults.

@@ -1,6 +1,6 @@
 // The habits that a valuation shows, and which of them keep returning.
 import ./houses { Feature }
-import ./reviews { Evidence }
+import ./reviews { Evidence, is_fair }
 import ./valuations { Usd, Valuation }
 
 // A new valuation pushes the oldest out, so a habit that's been dropped stops being reported.
@@ -54,6 +54,13 @@ fn feature_bias(valuation: Valuation, evidence: Evidence, feature: Feature) -> B
   claim if every i in 0..3 {
     valuation.comparisons[i].adjustments.amount(feature)
       == evidence.subject.fair_adjustment(evidence.compared[i].house, feature)
+  } {
+    result is none
+  }
+
+  // This says less, but it shares none of the code's helpers.
+  claim if every i in 0..3 {
+    is_fair(valuation.comparisons[i], evidence.compared[i].house, evidence.subject)
   } {
     result is none
   }

@@ -96,7 +96,8 @@ pub fn Evidence.weigh(self, valuation: Valuation, dollars: fn(Comparison, PastSa
   )
 }
 
-spec fn is_fair(comparison: Comparison, other: House, subject: PastSale) -> Bool {
+// Each adjustment is exactly what its difference was worth.
+pub spec fn is_fair(comparison: Comparison, other: House, subject: PastSale) -> Bool {
   (made, rates, house) = (comparison.adjustments, subject.tastes, subject.house)
   made.space == rates.space * (house.space - other.space)
     and made.condition == rates.condition * (house.condition - other.condition)

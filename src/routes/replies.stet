@@ -29,6 +29,8 @@ fn ReviewReply.new(evidence: Evidence, valuation: Valuation) -> ReviewReply {
   claim result.error.units == valuation.figure.units - 100 * result.sale_price
   claim result.error.units
     == result.poor_adjustments.units + result.market_drift.units + result.buyer_luck.units
+  claim result.poor_adjustments == evidence.split_error(valuation).poor_adjustments
+  claim result.market_drift == evidence.split_error(valuation).market_drift
 
   parts = evidence.split_error(valuation)
   ReviewReply {
