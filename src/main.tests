@@ -1,5 +1,4 @@
 // These tests run the real server on a simulated network, disk and clock.
-import arrays
 import json
 import tasks
 import server/access_test { Customer }
@@ -159,10 +158,10 @@ test "once the house has sold, a valuation comes with its review" with scenarios
     price = sold.int_at("sale.price")
     expect reply.int_at("review.sale_price") == price
     expect reply.int_at("review.underlying_value") == sold.int_at("underlying_value")
-    [error, adjustments, drift, luck] = arrays.map(
-      ["error", "poor_adjustments", "market_drift", "buyer_luck"],
-      name => { json.decode<Usd>(reply.json_at("review.{name}")) },
-    )
+    [error, adjustments, drift, luck] = [
+      "error", "poor_adjustments", "market_drift", "buyer_luck",
+    ].map(name => json.decode<Usd>(reply.json_at("review.{name}")))
+      else panic("four names give four amounts")
 
     expect error == sent.figure - Usd(price) and error == adjustments + drift + luck
   })

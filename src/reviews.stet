@@ -1,5 +1,4 @@
 // Once a house has sold, why a valuation of it was off.
-import arrays
 import ./houses { Feature, House }
 import ./market { Price }
 import ./tastes { Tastes, Value }
@@ -19,9 +18,10 @@ pub data Evidence { subject: PastSale, compared: [PastSale; 3] }
 pub fn gather(town: Town, day: DayNumber, valuation: Valuation) -> Evidence? {
   claim (result is not none) == (town.day(day)?.sale is not none)
 
+  [a, b, c] = valuation.comparisons
   Evidence {
     subject: past_sale(town, try town.day(day)?.sale),
-    compared: arrays.map(valuation.comparisons, it => past_sale(town, it.sale)),
+    compared: [past_sale(town, a.sale), past_sale(town, b.sale), past_sale(town, c.sale)],
   }
 }
 

@@ -1,5 +1,4 @@
 // Samples for the tests to share.
-import arrays
 import random
 import ./houses { Feature, House }
 import ./reviews { Evidence }
@@ -42,13 +41,13 @@ pub fn proposal_of(town: Town, comparisons: [Choice; 3]) -> Proposal {
 // A valuation that weights the evidence's three sales at 50%, 25% and 25%.
 pub fn valuation_of(evidence: Evidence, adjustments: [Adjustments; 3]) -> Valuation {
   weights: [Weight; 3] = [50, 25, 25]
-  comparisons = arrays.map([0, 1, 2], i => Comparison {
+  list = [0, 1, 2].map(i => Comparison {
     sale: i + 1,
     price: evidence.compared[i].price,
     weight: weights[i],
     adjustments: adjustments[i],
   })
 
-  figure = Usd.units(comparisons.sum(it => it.weight * it.adjusted_price()))
-  Valuation(figure, comparisons, noon)
+  figure = Usd.units(list.sum(it => it.weight * it.adjusted_price()))
+  Valuation(figure, [list[0], list[1], list[2]], noon)
 }
