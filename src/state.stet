@@ -36,6 +36,17 @@ pub State is saved_state.Stored {
       tx.keeps_rule("the town's history never changes", town.keeps_history(before.town))
     proved require kept_history
 
+    kept_own_house =
+      tx.keeps_rule("a day's sale is of its own house", town.sells_each_days_house(before.town))
+    proved require kept_own_house
+
+    kept_dates =
+      tx.keeps_rule("a sale is dated when it's made", town.dates_new_sales(before.town, tx.now))
+    proved require kept_dates
+
+    kept_slow_drift = tx.keeps_rule("tastes change slowly", town.drifts_slowly(before.town))
+    proved require kept_slow_drift
+
     is_own_place = trainees.all_changes(before.trainees, (id, _, _) => id == tx.user_id)
     kept_own_place = tx.keeps_rule("a trainee joins and leaves only as themselves", is_own_place)
     proved require kept_own_place

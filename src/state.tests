@@ -35,6 +35,12 @@ test "the town's history never changes" {
   expect not is_allowed("", state => { state.town = Town() })
 }
 
+test "a sale is dated when it's made" {
+  var rng = random.new(1)
+  expect is_allowed("", state => state.town.close_today(edit rng, noon))
+  expect not is_allowed("", state => state.town.close_today(edit rng, noon + each(-1ms, 1ms)))
+}
+
 test "a trainee joins and leaves only as themselves" {
   expect is_allowed("ann", state => state.trainees.remove("ann"))
   expect not is_allowed("bo", state => state.trainees.remove("ann"))

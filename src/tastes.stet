@@ -58,6 +58,20 @@ fn step_toward(rate: Rate, goal: Rate, step: Size) -> Rate {
   if goal > rate { min(goal, rate + step) } else { max(goal, rate - step) }
 }
 
+pub fn Tastes.is_near(self, earlier: Tastes) -> Bool {
+  claim result
+    == (is_within_a_percent(@land, earlier.land)
+      and every feature: Feature { is_within_a_percent(@rate(feature), earlier.rate(feature)) })
+
+  is_near(@land, earlier.land)
+    and is_near(@space, earlier.space)
+    and is_near(@condition, earlier.condition)
+    and is_near(@quiet, earlier.quiet)
+    and is_near(@schools, earlier.schools)
+}
+
+fn is_near(rate: Rate, earlier: Rate) -> Bool { 100 * (rate - earlier).abs() <= earlier }
+
 pub spec fn is_within_a_percent(new: Int, earlier: Int) -> Bool {
   99 * earlier <= 100 * new <= 101 * earlier
 }

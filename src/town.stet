@@ -142,7 +142,7 @@ fn Town.open_day(edit self, edit rng: Rng, take market: Market, tastes: Tastes, 
 // The first midnight that leaves at least twelve hours to play.
 fn closing_time(opened_at: Moment) -> Moment { (opened_at + 12h).round_up(24h) }
 
-// ## A rule for every change
+// ## Rules for every change
 
 // Sales and tastes are only ever added, and all that can happen to a day is that it closes.
 pub fn Town.keeps_history(self, before: Town) -> Bool {
@@ -153,4 +153,35 @@ pub fn Town.keeps_history(self, before: Town) -> Bool {
       was = old_day else return true
       was.sale is none and new_day is some(day) and was == Day { ..day, sale: none }
     })
+}
+
+// A day closes with a new sale of its own house, which is recorded under that day.
+pub fn Town.sells_each_days_house(self, before: Town) -> Bool {
+  @days.all_changes(before.days, (number, _, changed) => {
+    day = changed else return true
+    id = day.sale else return true
+    not before.sales.has(id)
+      and @sales.get(id) is some(sale)
+      and sale.day == number
+      and sale.house == day.house
+  })
+}
+
+// A sale belongs to a day that closes in the same change, and has the time of that change. Only the
+// history that a town is founded with is dated earlier.
+pub fn Town.dates_new_sales(self, before: Town, now: Moment) -> Bool {
+  @sales.all_changes(before.sales, (_, _, changed) => {
+    sale = changed else return true
+    @is_closed(sale.day)
+      and not before.is_closed(sale.day)
+      and if before.is_founded() { sale.sold_at == now } else { sale.sold_at <= now }
+  })
+}
+
+// Each day's tastes are within 1% of those of the day before.
+pub fn Town.drifts_slowly(self, before: Town) -> Bool {
+  @tastes.all_changes(before.tastes, (number, _, changed) => {
+    next = changed else return true
+    number == 1 or (number > 1 and @tastes.get(number - 1) is some(last) and next.is_near(last))
+  })
 }

@@ -74,3 +74,58 @@ test "history can't be rewritten" {
 
   expect not is_allowed(town => town.days.remove(31))
 }
+
+// Closes day 31 at noon, which makes sales 181 to 186, and then tampers with that same change.
+fn tampered_closing(before: Town, tamper: fn(edit Town)) -> Town {
+  var after = copy before, rng = random.new(2)
+  after.close_today(edit rng, noon)
+  tamper(edit after)
+  after
+}
+
+test "a day can't close with any sale but a new one of its own house" {
+  before = sample_town()
+  expect tampered_closing(before, _ => {}).sells_each_days_house(before)
+
+  id = each(175, 182, 187)
+  expect not tampered_closing(before, town => {
+    _ = town.days.update(31, day => { day.sale = id })
+  }).sells_each_days_house(before)
+
+  expect not tampered_closing(before, town => {
+    _ = town.sales.update(181, sale => { sale.day = 30 })
+  }).sells_each_days_house(before)
+
+  expect not tampered_closing(before, town => {
+    _ = town.sales.update(181, sale => { sale.house.condition = sale.house.condition % 5 + 1 })
+  }).sells_each_days_house(before)
+}
+
+test "a new sale can't have another time or another day" {
+  before = sample_town()
+  expect tampered_closing(before, _ => {}).dates_new_sales(before, noon)
+
+  (day, sold_at) = each((31, noon - 1ms), (31, noon + 1ms), (30, noon), (32, noon))
+  expect not tampered_closing(before, town => {
+    _ = town.sales.update(186, sale => { sale = Sale { ..sale, day, sold_at } })
+  }).dates_new_sales(before, noon)
+}
+
+test "a new town's history can't be dated in the future" {
+  var town = Town(), rng = random.new(1)
+  before = copy town
+  town.found(edit rng, noon)
+  expect town.dates_new_sales(before, noon) and not town.dates_new_sales(before, noon - 1ms)
+}
+
+test "tastes can't jump overnight" {
+  before = sample_town()
+  last = before.tastes_on(31)
+  for (step, is_slow) in [(last.quiet / 100, true), (last.quiet / 100 + 1, false)] {
+    next = Tastes { ..last, quiet: last.quiet + step }
+    expect tampered_closing(before, town => town.tastes.put(32, next)).drifts_slowly(before)
+      == is_slow
+  }
+
+  expect not tampered_closing(before, town => town.tastes.put(34, last)).drifts_slowly(before)
+}
