@@ -17,6 +17,20 @@ pub data Evidence { subject: PastSale, compared: [PastSale; 3] }
 // Returns none until the day's house has sold.
 pub fn gather(town: Town, day: DayNumber, valuation: Valuation) -> Evidence? {
   claim (result is not none) == (town.day(day)?.sale is not none)
+  claim if result is some(evidence) {
+    town.day(day)?.sale is some(id)
+      and is_on_record(evidence.subject, town, id)
+      and every i in 0..3 {
+        is_on_record(evidence.compared[i], town, valuation.comparisons[i].sale)
+      }
+  }
+
+  // A review judges a trainee by the same house and the same value as the day's ranking.
+  claim if town.is_valid() and result is some(evidence) {
+    town.day(day)?.house == evidence.subject.house
+      and town.past_tastes(day) == evidence.subject.tastes
+      and town.revealed_value(day) == evidence.subject.value()
+  }
 
   [a, b, c] = valuation.comparisons
   Evidence {
@@ -29,6 +43,14 @@ fn past_sale(town: Town, id: SaleId) -> PastSale {
   sale = town.sale(id) else panic("a sale is never removed")
   tastes = town.past_tastes(sale.day) else panic("a sale is made as its day closes")
   PastSale { house: sale.house, price: sale.price, tastes }
+}
+
+// `past` has that sale's house and price, and the tastes of that sale's own day.
+spec fn is_on_record(past: PastSale, town: Town, id: SaleId) -> Bool {
+  town.sale(id) is some(sale)
+    and past.house == sale.house
+    and past.price == sale.price
+    and town.past_tastes(sale.day) == past.tastes
 }
 
 // The right adjustment, in dollars: what the difference was worth on the day of the valuation.

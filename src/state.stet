@@ -81,6 +81,11 @@ pub State is saved_state.Stored {
     kept_the_past =
       tx.keeps_rule("a valuation rests on sales that were already completed", rests_on_the_past)
     proved require kept_the_past
+
+    // Only the tests that break a rule on purpose skip this.
+    if not tx.skips_proof {
+      proved require if before.town.is_valid() { town.is_valid() }
+    }
   }
 }
 

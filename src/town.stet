@@ -144,6 +144,17 @@ fn closing_time(opened_at: Moment) -> Moment { (opened_at + 12h).round_up(24h) }
 
 // ## Rules for every change
 
+// What holds of the whole town. `State.rules` proves that no change can make it false.
+pub spec fn Town.is_valid(self) -> Bool {
+  every number: DayNumber {
+    if @days.row(number) is some(day) and day.sale is some(id) {
+      @sales.row(id) is some(sale) and sale.day == number and sale.house == day.house
+    }
+  }
+}
+
+pub proof fn new_town_is_valid() { claim Town {}.is_valid() }
+
 // Sales and tastes are only ever added, and all that can happen to a day is that it closes.
 pub fn Town.keeps_history(self, before: Town) -> Bool {
   Town { days, sales, tastes, markets: _ } = self
