@@ -8,7 +8,7 @@ import server/scenarios {
 }
 import server/two_worlds
 import ./samples { choice }
-import ./valuations { Adjustments, Proposal, Usd }
+import ./valuations { Adjustments, Choice, Proposal, Usd }
 
 fn with_server(scenario: fn()) {
   scenarios.run(main, settings: ["MENTOR_NAME=mentor", "MENTOR_PASSWORD=mentor password"], scenario)
@@ -164,6 +164,32 @@ test "once the house has sold, a valuation comes with its review" with scenarios
       else panic("four names give four amounts")
 
     expect error == sent.figure - Usd(price) and error == adjustments + drift + luck
+  })
+}
+
+test "a review's luck is what each buyer paid over a value that anyone can look up" with scenarios {
+  with_server(() => {
+    (ann, mentor) = (sign_up("ann"), log_in("mentor"))
+    var comparisons = List<Choice>(), cents = 0, lucky_cents = 0
+    for (number, weight) in [(1, 20), (15, 30), (30, 50)] {
+      past = ann.get("/days/{number}")
+      comparisons.push(choice(past.int_at("sale.id"), weight))
+      cents += weight * past.int_at("sale.price")
+      lucky_cents += weight * (past.int_at("sale.price") - past.int_at("underlying_value"))
+    }
+
+    sent = Proposal {
+      figure: Usd.units(cents),
+      comparisons: [comparisons[0], comparisons[1], comparisons[2]],
+    }
+
+    expect submit(ann, 31, sent).status() == 200
+    sold = close_today(mentor)
+    own_luck = Usd(sold.int_at("underlying_value") - sold.int_at("sale.price"))
+    reply = ann.get("/days/31/valuation")
+    expect lucky_cents != 0 and own_luck != 0 and reply.json_at("review.market_drift") != "0.00"
+    expect reply.json_at("review.buyer_luck_in_comparisons") == "{Usd.units(lucky_cents)}"
+    expect reply.json_at("review.buyer_luck") == "{Usd.units(lucky_cents) + own_luck}"
   })
 }
 

@@ -1,7 +1,7 @@
 // Once a house has sold, why a valuation of it was off.
 import ./houses { Feature, House }
 import ./market { Price }
-import ./tastes { Tastes, Value }
+import ./tastes { Tastes, Value, worth }
 import ./town { DayNumber, SaleId, Town }
 import ./valuations { Comparison, Usd, Valuation }
 
@@ -78,6 +78,10 @@ pub fn Evidence.split_error(self, valuation: Valuation) -> Breakdown {
       + result.luck_in_sale.units
     == valuation.figure.units - 100 * @subject.price
 
+  claim result.poor_adjustments.units == adjustment_cents(self, valuation)
+  claim result.market_drift.units == drift_cents(self, valuation)
+  claim result.luck_in_comparisons.units == earlier_luck_cents(self, valuation)
+
   // Nobody is blamed for what they got right, and nothing is put down to a cause that wasn't there.
   claim if every i in 0..3 {
     is_fair(valuation.comparisons[i], @compared[i].house, @subject)
@@ -116,6 +120,40 @@ pub fn Evidence.weigh(self, valuation: Valuation, dollars: fn(Comparison, PastSa
       + b.weight * dollars(b, @compared[1])
       + c.weight * dollars(c, @compared[2])
   )
+}
+
+// ## What each part means
+// These follow README.md, and share no helper with the code that they judge.
+
+// How far each adjustment was from what its difference was worth that day.
+pub spec fn adjustment_cents(evidence: Evidence, valuation: Valuation) -> Int {
+  (rates, house) = (evidence.subject.tastes, evidence.subject.house)
+  [0, 1, 2].sum(i => {
+    (made, other) = (valuation.comparisons[i].adjustments, evidence.compared[i].house)
+    valuation.comparisons[i].weight * (
+      (made.space - rates.space * (house.space - other.space))
+        + (made.condition - rates.condition * (house.condition - other.condition))
+        + (made.quiet - rates.quiet * (house.quiet - other.quiet))
+        + (made.schools - rates.schools * (house.schools - other.schools))
+    )
+  })
+}
+
+// How far the comparisons' own values had fallen since they sold. No price comes into it.
+pub spec fn drift_cents(evidence: Evidence, valuation: Valuation) -> Int {
+  [0, 1, 2].sum(i => {
+    past = evidence.compared[i]
+    valuation.comparisons[i].weight
+      * (worth(past.house, past.tastes) - worth(past.house, evidence.subject.tastes))
+  })
+}
+
+// What the comparisons' buyers paid over the values at the time. Later tastes don't come into it.
+pub spec fn earlier_luck_cents(evidence: Evidence, valuation: Valuation) -> Int {
+  [0, 1, 2].sum(i => {
+    (comparison, past) = (valuation.comparisons[i], evidence.compared[i])
+    comparison.weight * (comparison.price - worth(past.house, past.tastes))
+  })
 }
 
 // Each adjustment is exactly what its difference was worth.

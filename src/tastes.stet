@@ -22,11 +22,22 @@ pub type Value = Int where 1_000 <= it <= 100_000_000
 
 // The house's underlying value.
 pub fn Tastes.value_of(self, house: House) -> Value {
+  claim result == worth(house, self)
+
   @land
     + @space * house.space
     + @condition * house.condition
     + @quiet * house.quiet
     + @schools * house.schools
+}
+
+// The plot, and each feature at its going rate.
+pub spec fn worth(house: House, tastes: Tastes) -> Int {
+  tastes.land
+    + tastes.space * house.space
+    + tastes.condition * house.condition
+    + tastes.quiet * house.quiet
+    + tastes.schools * house.schools
 }
 
 pub fn draw(edit rng: Rng) -> Tastes {

@@ -2,6 +2,7 @@
 import json { Json }
 import /src/biases
 import /src/reviews { Evidence }
+import /src/tastes
 import /src/town { DayNumber, SaleId, Town }
 import /src/valuations { Adjustments, Usd, Valuation }
 
@@ -29,8 +30,7 @@ fn ReviewReply.new(evidence: Evidence, valuation: Valuation) -> ReviewReply {
   claim result.error.units == valuation.figure.units - 100 * result.sale_price
   claim result.error.units
     == result.poor_adjustments.units + result.market_drift.units + result.buyer_luck.units
-  claim result.poor_adjustments == evidence.split_error(valuation).poor_adjustments
-  claim result.market_drift == evidence.split_error(valuation).market_drift
+  claim reports(result, evidence, valuation)
 
   parts = evidence.split_error(valuation)
   ReviewReply {
@@ -45,6 +45,19 @@ fn ReviewReply.new(evidence: Evidence, valuation: Valuation) -> ReviewReply {
   }
 }
 
+// Each amount is sent under its own name.
+spec fn reports(review: ReviewReply, evidence: Evidence, valuation: Valuation) -> Bool {
+  sold = evidence.subject
+  review.sale_price == sold.price
+    and review.underlying_value == tastes.worth(sold.house, sold.tastes)
+    and review.error.units == valuation.figure.units - 100 * sold.price
+    and review.poor_adjustments.units == reviews.adjustment_cents(evidence, valuation)
+    and review.market_drift.units == reviews.drift_cents(evidence, valuation)
+    and review.buyer_luck_in_comparisons.units == reviews.earlier_luck_cents(evidence, valuation)
+    and review.buyer_luck.units
+      == review.buyer_luck_in_comparisons.units + 100 * (review.underlying_value - sold.price)
+}
+
 pub data ValuationReply is Json {
   day: DayNumber,
   figure: Usd,
@@ -55,6 +68,9 @@ pub data ValuationReply is Json {
 
 pub fn ValuationReply.new(town: Town, day: DayNumber, valuation: Valuation) -> ValuationReply {
   claim (result.review is not none) == (town.day(day)?.sale is not none)
+  claim if result.review is some(review) {
+    reviews.gather(town, day, valuation) is some(evidence) and reports(review, evidence, valuation)
+  }
 
   ValuationReply {
     day,
