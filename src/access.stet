@@ -14,6 +14,12 @@ pub fn State.roster(self) -> store.Iter<Text, Trainee> {
   @trainees.all()
 }
 
+pub fn State.enrolled(self) -> List<(Text, Trainee)> {
+  claim result == @trainees.entries()
+
+  @trainees.all().to_list()
+}
+
 pub fn State.own_valuation(self, caller: SignedIn<Text>, day: DayNumber) -> Valuation? {
   @valuations.get((caller.id, day))
 }

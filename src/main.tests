@@ -270,6 +270,39 @@ test "the overall ranking adds up the points of the last thirty closed days" wit
   })
 }
 
+test "the overall ranking is in the order of points that are worked out from each day's value"
+    with scenarios {
+  with_server(() => {
+    mentor = log_in("mentor")
+    names = ["di", "bo", "cy", "ann"]
+    trainees = names.map(name => sign_up(name))
+    var totals = [0; 4]
+
+    // Bo and Ann always agree, and Di stays away every other day.
+    figures = [330_000, 380_000, 430_000, 380_000]
+    for turn in 0..12 {
+      for i in turn % 2..4 { state_figure(trainees[i], figures[i]) }
+      value = close_today(mentor).int_at("underlying_value")
+      for i in turn % 2..4 {
+        totals[i] += max(1_000 - (figures[i] - value).abs() * 10_000 / value, 0)
+      }
+    }
+
+    expect Set.of(totals).size == 3
+    ranking = mentor.get("/ranking")
+    for place, i in [0, 1, 2, 3].sorted_by(i => (-totals[i], names[i])) {
+      row = json.object()
+        .put("rank", 1 + totals.count(total => total > totals[i]))
+        .put("name", names[i])
+        .put("points", totals[i])
+        .put("days_played", if i == 0 { 6 } else { 12 })
+        .finish()
+      expect ranking.json_at("items.{place}") == row
+      expect trainees[i].get("/ranking?limit=1").json_at("you") == row
+    }
+  })
+}
+
 // The recurring biases of the first trainee that the mentor is shown.
 fn recurring_biases(mentor: TestClient) -> Text {
   mentor.get("/mentor/trainees").json_at("items.0.recurring")

@@ -16,6 +16,9 @@ pub type Points = Int where 0 <= it <= 1_000
 pub fn points(figure: Figure, value: Value) -> Points {
   claim if figure.units == 100 * value { result == 1_000 }
   claim (result == 0) == (miss(figure, value).units >= 10 * value)
+  claim if result > 0 {
+    (1_000 - result) * value <= 100 * miss(figure, value).units < (1_001 - result) * value
+  }
 
   max(1_000 - miss(figure, value).units * 100 / value, 0)
 }

@@ -38,16 +38,33 @@ data Row { rank: Int, name: Text, points: Int, miss: Usd?, days_played: Int }
 data Ranking is Json { players: Int, items: List<Row>, you: Row? }
 
 fn show_day(caller: SignedIn<Text>, request: Request, day: DayNumber, wanted: Wanted) -> Ranking {
-  database.read(request, state => {
-    if error.found(state.town.day(day)).sale is none {
-      fail error.conflict("That house hasn't sold yet.", code: "day_open")
-    }
+  database.read(request, state => day_ranking(state, caller.id, day, wanted))
+}
 
-    standings = state.roster()
-      .to_list()
-      .filter_map(((id, trainee)) => day_standing(state, day, id, trainee.name))
-    Ranking(standings, caller.id, wanted)
-  })
+fn show_season(caller: SignedIn<Text>, request: Request, wanted: Wanted) -> Ranking {
+  database.read(request, state => season_ranking(state, caller.id, wanted))
+}
+
+// ## Who has scored what
+
+fn day_ranking(state: State, caller_id: Str, day: DayNumber, wanted: Wanted) -> Ranking {
+  claim succeeds == state.town.is_closed(day)
+  claim if succeeds {
+    lays_out(
+      result,
+      state.enrolled().filter_map(((id, trainee)) => day_standing(state, day, id, trainee.name)),
+      caller_id,
+      wanted,
+    )
+  }
+
+  if error.found(state.town.day(day)).sale is none {
+    fail error.conflict("That house hasn't sold yet.", code: "day_open")
+  }
+
+  standings =
+    state.enrolled().filter_map(((id, trainee)) => day_standing(state, day, id, trainee.name))
+  Ranking(standings, caller_id, wanted)
 }
 
 fn day_standing(state: State, day: DayNumber, id: Str, name: Str) -> Standing? {
@@ -56,6 +73,10 @@ fn day_standing(state: State, day: DayNumber, id: Str, name: Str) -> Standing? {
     result is some(standing)
       and standing.score == -(stated.units - 100 * worth).abs()
       and standing.points == scoring.points(stated, worth)
+      and standing.miss?.units == -standing.score
+      and standing.id == id
+      and standing.name == name
+      and standing.days_played == 1
   } else {
     result is none
   }
@@ -66,35 +87,72 @@ fn day_standing(state: State, day: DayNumber, id: Str, name: Str) -> Standing? {
   Standing { id, name, score: -miss.units, points: scoring.points(figure, value), miss }
 }
 
-fn show_season(caller: SignedIn<Text>, request: Request, wanted: Wanted) -> Ranking {
-  database.read(request, state => {
-    standings = state.roster()
-      .to_list()
-      .filter_map(((id, trainee)) => season_standing(state, id, trainee.name))
-    Ranking(standings, caller.id, wanted)
-  })
+fn season_ranking(state: State, caller_id: Str, wanted: Wanted) -> Ranking {
+  claim lays_out(
+    result,
+    state.enrolled().filter_map(((id, trainee)) => season_standing(state, id, trainee.name)),
+    caller_id,
+    wanted,
+  )
+
+  standings =
+    state.enrolled().filter_map(((id, trainee)) => season_standing(state, id, trainee.name))
+  Ranking(standings, caller_id, wanted)
 }
 
 fn season_standing(state: State, id: Str, name: Str) -> Standing? {
-  today = state.town.today()
-  var points = 0, days_played = 0
-  for day in today - season_days..today {
-    points += day_standing(state, day, id, name)?.points else continue
-    days_played += 1
+  spec days = season_before(state.town.today())
+  claim (result is none) == (days.count(day => points_on(state, id, day) is not none) == 0)
+  claim if result is some(standing) {
+    standing.points == days.sum(day => points_on(state, id, day) else 0)
+      and standing.days_played == days.count(day => points_on(state, id, day) is not none)
+      and standing.score == standing.points
+      and standing.id == id
+      and standing.name == name
+      and standing.miss is none
   }
 
+  earned = season_before(state.town.today()).map(day => day_standing(state, day, id, name)?.points)
+  points = earned.sum(it => it else 0)
+  days_played = earned.count(it => it is not none)
   if days_played == 0 { none } else { Standing { id, name, score: points, points, days_played } }
 }
 
-fn Ranking.new(take standings: List<Standing>, caller_id: Str, wanted: Wanted) -> Ranking {
-  standings.sort_by(it => (-it.score, it.name[..]))
-  scores = standings.map(it => it.score)
-  page = standings[min(wanted.skip, standings.size)..].first_items(wanted.limit)
+fn season_before(today: DayNumber) -> List<DayNumber> {
+  claim result.size == 30 and every i in 0..30 { result[i] == today - 30 + i }
+
+  List.filled_by(season_days, i => today - season_days + i)
+}
+
+spec fn points_on(state: State, id: Str, day: DayNumber) -> Int? {
+  scoring.points(try state.closed_figure(id, day), try state.town.revealed_value(day))
+}
+
+// ## Laying out the rows
+
+fn Ranking.new(standings: List<Standing>, caller_id: Str, wanted: Wanted) -> Ranking {
+  claim lays_out(result, standings, caller_id, wanted)
+
+  ordered = best_first(standings)
+  scores = ordered.map(it => it.score)
+  page = ordered[min(wanted.skip, ordered.size)..].first_items(wanted.limit)
   Ranking {
-    players: standings.size,
+    players: ordered.size,
     items: page.map(it => it.row(scores)),
-    you: standings.first_where(it => it.id == caller_id).map(it => it.row(scores)),
+    you: ordered.first_where(it => it.id == caller_id).map(it => it.row(scores)),
   }
+}
+
+fn best_first(standings: List<Standing>) -> List<Standing> {
+  claim is_permutation(result, standings)
+  claim every i in 0..result.size {
+    every j in i + 1..result.size {
+      result[i].score > result[j].score
+        or (result[i].score == result[j].score and result[i].name <= result[j].name)
+    }
+  }
+
+  standings.sorted_by(it => (-it.score, it.name[..]))
 }
 
 fn Standing.row(self, scores: [Int]) -> Row {
@@ -105,4 +163,34 @@ fn Standing.row(self, scores: [Int]) -> Row {
     miss: @miss,
     days_played: @days_played,
   }
+}
+
+// The ranking has the wanted page of the standings, best first, and the caller's row if they
+// played.
+spec fn lays_out(
+  ranking: Ranking,
+  standings: List<Standing>,
+  caller_id: Str,
+  wanted: Wanted,
+) -> Bool {
+  ordered = best_first(standings)
+  ranking.players == standings.size
+    and ranking.items.size == min(wanted.limit, max(ordered.size - wanted.skip, 0))
+    and every i in 0..ranking.items.size {
+      shows(ranking.items[i], ordered[wanted.skip + i], standings)
+    }
+    and if ranking.you is some(row) {
+      any standing in standings { standing.id == caller_id and shows(row, standing, standings) }
+    } else {
+      every standing in standings { standing.id != caller_id }
+    }
+}
+
+// A player's rank is one more than the number who did better.
+spec fn shows(row: Row, standing: Standing, standings: [Standing]) -> Bool {
+  row.rank == 1 + standings.count(other => other.score > standing.score)
+    and row.name == standing.name
+    and row.points == standing.points
+    and row.miss == standing.miss
+    and row.days_played == standing.days_played
 }
