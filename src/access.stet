@@ -54,3 +54,11 @@ pub fn State.closed_valuations(
 
   @valuations.all().under(trainee_id).before((trainee_id, @town.today())).reversed()
 }
+
+// Everything is the same but what the town keeps secret. A new table has to be listed here.
+pub spec fn State.differs_only_in_secrets(self, other: State) -> Bool {
+  State { town, trainees, valuations } = self
+  town.differs_only_in_secrets(other.town)
+    and identical(trainees, other.trainees)
+    and identical(valuations, other.valuations)
+}

@@ -88,6 +88,15 @@ fn Town.tastes_on(self, number: DayNumber) -> Tastes {
   @tastes.get(number) else panic("a day's tastes are saved as it opens")
 }
 
+// The two towns may have other tastes today, be heading for other fashions, and have other houses
+// waiting to be listed.
+pub spec fn Town.differs_only_in_secrets(self, other: Town) -> Bool {
+  Town { days, sales, tastes, markets: _ } = self
+  identical(days, other.days) and identical(sales, other.sales) and every number: DayNumber {
+    if days.row(number)?.sale is not none { tastes.row(number) == other.tastes.row(number) }
+  }
+}
+
 // ## The passing of days
 
 pub fn Town.closing_times(self) -> store.Times<DayNumber> { @days.times(it => it.closes) }

@@ -24,14 +24,14 @@ pub fn add_routes(edit router: http.Router<Text>) {
   })
 }
 
-data SaleReply is Json { id: SaleId, day: DayNumber, house: House, price: Int, sold_at: Moment }
+pub data SaleReply is Json { id: SaleId, day: DayNumber, house: House, price: Int, sold_at: Moment }
 
 fn sale_reply(id: SaleId, sale: Sale) -> SaleReply {
   SaleReply { id, day: sale.day, house: sale.house, price: sale.price, sold_at: sale.sold_at }
 }
 
 // An open day has `closes_at`, and a closed one has the last two.
-data DayReply is Json {
+pub data DayReply is Json {
   day: DayNumber,
   house: House,
   closes_at: Moment? = none,
@@ -39,7 +39,7 @@ data DayReply is Json {
   underlying_value: Int? = none,
 }
 
-fn day_reply(town: Town, number: DayNumber) -> DayReply {
+pub fn day_reply(town: Town, number: DayNumber) -> DayReply {
   day = error.found(town.day(number))
   id = day.sale else return DayReply { day: number, house: day.house, closes_at: day.closes_at }
   DayReply {
@@ -50,19 +50,18 @@ fn day_reply(town: Town, number: DayNumber) -> DayReply {
   }
 }
 
-fn show_today(_: SignedIn<Text>) -> DayReply {
-  state = database.state()
-  day_reply(state.town, state.town.today())
+pub fn today_reply(town: Town) -> DayReply { day_reply(town, town.today()) }
+
+pub fn sales_page(town: Town, wanted: Wanted) -> Page<SaleReply> {
+  Page(town.latest_sales().page(wanted.from, wanted.limit, (id, sale) => sale_reply(id, sale)))
 }
+
+fn show_today(_: SignedIn<Text>) -> DayReply { today_reply(database.state().town) }
 
 fn show_day(_: SignedIn<Text>, day: DayNumber) -> DayReply { day_reply(database.state().town, day) }
 
 fn list_sales(_: SignedIn<Text>, request: Request, wanted: Wanted) -> Page<SaleReply> {
-  database.read(request, state => {
-    Page(
-      state.town.latest_sales().page(wanted.from, wanted.limit, (id, sale) => sale_reply(id, sale))
-    )
-  })
+  database.read(request, state => sales_page(state.town, wanted))
 }
 
 fn close_early(mentor: Staff<Text>, request: Request, day: DayNumber) -> Response {

@@ -3,9 +3,11 @@ import error
 import json { Json }
 import server/http { Request, Staff }
 import server/verbs { Verbs }
-import /src/biases { Recurrence, recent_valuations }
+import /src/biases { Bias, Recurrence, recent_valuations }
 import /src/reviews
-import /src/state { database, State }
+import /src/state { database, Entry, State }
+import /src/town { Town }
+import /src/valuations { Valuation }
 import ./paging { Page, Wanted }
 import ./replies { ValuationReply }
 
@@ -15,53 +17,12 @@ pub fn add_routes(edit router: http.Router<Text>) {
   router.read("GET /mentor/trainees/:id/valuations", list_valuations)
 }
 
-data Habits { reviewed: Int, recurring: List<Recurrence> }
-
-fn habits_of(state: State, mentor: Staff<Text>, trainee_id: Str) -> Habits {
-  recent = state.closed_valuations(mentor, trainee_id).limit(recent_valuations).to_list()
-  shown = recent.flat_map((((_, day), valuation)) => {
-    evidence = reviews.gather(state.town, day, valuation) else panic("its day has closed")
-    biases.shown_by(valuation, evidence)
-  })
-
-  Habits { reviewed: recent.size, recurring: biases.recurring(shown) }
-}
-
-data SharedBias { bias: Text, trainees: Int }
-data ClassReply is Json { trainees: Int, recurring: List<SharedBias> }
-
 fn show_class(mentor: Staff<Text>, request: Request) -> ClassReply {
-  database.read(request, state => {
-    roster = state.roster().keys()
-    var counts = Map<Text, Int>()
-    for id in roster {
-      for habit in habits_of(state, mentor, id).recurring { counts.increment(habit.bias.code()) }
-    }
-
-    recurring = counts.map((bias, trainees) => SharedBias { bias, trainees })
-    ClassReply {
-      trainees: roster.size,
-      recurring: recurring.sorted_by(it => (-it.trainees, it.bias[..])),
-    }
-  })
+  database.read(request, state => class_reply(state, mentor))
 }
-
-// A bias was there `times` times in the trainee's latest `reviewed` valuations.
-data BiasReply { bias: Text, times: Int }
-data TraineeReply is Json { id: Text, name: Text, reviewed: Int, recurring: List<BiasReply> }
 
 fn list_trainees(mentor: Staff<Text>, request: Request, wanted: Wanted) -> Page<TraineeReply> {
-  database.read(request, state => {
-    Page(state.roster().page(wanted.from, wanted.limit, (id, trainee) => {
-      Habits { reviewed, recurring } = habits_of(state, mentor, id)
-      TraineeReply {
-        id,
-        name: trainee.name,
-        reviewed,
-        recurring: recurring.map(it => BiasReply { bias: it.bias.code(), times: it.times }),
-      }
-    }))
-  })
+  database.read(request, state => trainees_page(state, mentor, wanted))
 }
 
 fn list_valuations(
@@ -70,15 +31,81 @@ fn list_valuations(
   id: Str,
   wanted: Wanted,
 ) -> Page<ValuationReply> {
-  database.read(request, state => {
-    if not state.is_trainee(id) { fail error.not_found() }
-    rows = state.closed_valuations(mentor, id)
-    Page(
-      rows.page(
-        wanted.from,
-        wanted.limit,
-        ((_, day), valuation) => ValuationReply(state.town, day, valuation),
-      )
-    )
+  database.read(request, state => valuations_page(state, mentor, id, wanted))
+}
+
+data Habits { reviewed: Int, recurring: List<Recurrence> }
+
+fn habits_of(state: State, mentor: Staff<Text>, trainee_id: Str) -> Habits {
+  // This lets privacy.stet follow it through a whole class.
+  claim identical(
+    result,
+    Habits(recent_of(state, mentor, trainee_id).map(row => biases_in(state.town, row))),
+  )
+
+  Habits(recent_of(state, mentor, trainee_id).map(row => biases_in(state.town, row)))
+}
+
+fn recent_of(state: State, mentor: Staff<Text>, trainee_id: Str) -> List<(Entry, Valuation)> {
+  state.closed_valuations(mentor, trainee_id).limit(recent_valuations).to_list()
+}
+
+fn biases_in(town: Town, row: (Entry, Valuation)) -> List<Bias> {
+  ((_, day), valuation) = row
+  evidence = reviews.gather(town, day, valuation) else panic("its day has closed")
+  biases.shown_by(valuation, evidence)
+}
+
+// `shown` has a list of biases for each review.
+fn Habits.new(shown: [List<Bias>]) -> Habits {
+  Habits { reviewed: shown.size, recurring: biases.recurring(shown.flat_map(it => it)) }
+}
+
+pub data SharedBias { bias: Text, trainees: Int }
+pub data ClassReply is Json { trainees: Int, recurring: List<SharedBias> }
+
+pub fn class_reply(state: State, mentor: Staff<Text>) -> ClassReply {
+  tally(state.roster().keys().map(id => habits_of(state, mentor, id)))
+}
+
+fn tally(class: [Habits]) -> ClassReply {
+  var counts = Map<Text, Int>()
+  for habits in class {
+    for habit in habits.recurring { counts.increment(habit.bias.code()) }
+  }
+
+  recurring = counts.map((bias, trainees) => SharedBias { bias, trainees })
+  ClassReply {
+    trainees: class.size,
+    recurring: recurring.sorted_by(it => (-it.trainees, it.bias[..])),
+  }
+}
+
+// A bias was there `times` times in the trainee's latest `reviewed` valuations.
+pub data BiasReply { bias: Text, times: Int }
+pub data TraineeReply is Json { id: Text, name: Text, reviewed: Int, recurring: List<BiasReply> }
+
+pub fn trainees_page(state: State, mentor: Staff<Text>, wanted: Wanted) -> Page<TraineeReply> {
+  page = state.roster().page(wanted.from, wanted.limit, (id, trainee) => (id, trainee.name))
+  items = page.items.map(((id, name)) => {
+    Habits { reviewed, recurring } = habits_of(state, mentor, id)
+    TraineeReply {
+      id,
+      name,
+      reviewed,
+      recurring: recurring.map(it => BiasReply { bias: it.bias.code(), times: it.times }),
+    }
   })
+
+  Page { items, next: page.next }
+}
+
+pub fn valuations_page(
+  state: State,
+  mentor: Staff<Text>,
+  id: Str,
+  wanted: Wanted,
+) -> Page<ValuationReply> {
+  if not state.is_trainee(id) { fail error.not_found() }
+  replies.valuation_page(state.town, state.closed_valuations(mentor, id), wanted)
 }

@@ -5,6 +5,7 @@ import server/http { Request, SignedIn }
 import server/verbs { Verbs }
 import /src/scoring
 import /src/state { database, State }
+import /src/tastes { Value }
 import /src/town { DayNumber, Town }
 import /src/valuations { Usd }
 import ./paging { PageSize }
@@ -20,7 +21,7 @@ pub fn add_routes(edit router: http.Router<Text>) {
   router.read("GET /ranking", show_season)
 }
 
-data Wanted is http.Query { skip: Size = 0, limit: PageSize = 50 }
+pub data Wanted is http.Query { skip: Size = 0, limit: PageSize = 50 }
 
 // `score` sets the order. Only a day's ranking has a `miss`.
 data Standing {
@@ -32,10 +33,10 @@ data Standing {
   days_played: Int = 1,
 }
 
-data Row { rank: Int, name: Text, points: Int, miss: Usd?, days_played: Int }
+pub data Row { rank: Int, name: Text, points: Int, miss: Usd?, days_played: Int }
 
 // `you` is the caller's own row, even if it's on another page.
-data Ranking is Json { players: Int, items: List<Row>, you: Row? }
+pub data Ranking is Json { players: Int, items: List<Row>, you: Row? }
 
 fn show_day(caller: SignedIn<Text>, request: Request, day: DayNumber, wanted: Wanted) -> Ranking {
   database.read(request, state => day_ranking(state, caller.id, day, wanted))
@@ -47,7 +48,7 @@ fn show_season(caller: SignedIn<Text>, request: Request, wanted: Wanted) -> Rank
 
 // ## Who has scored what
 
-fn day_ranking(state: State, caller_id: Str, day: DayNumber, wanted: Wanted) -> Ranking {
+pub fn day_ranking(state: State, caller_id: Str, day: DayNumber, wanted: Wanted) -> Ranking {
   claim succeeds == state.town.is_closed(day)
   claim if succeeds {
     lays_out(
@@ -87,45 +88,57 @@ fn day_standing(state: State, day: DayNumber, id: Str, name: Str) -> Standing? {
   Standing { id, name, score: -miss.units, points: scoring.points(figure, value), miss }
 }
 
-fn season_ranking(state: State, caller_id: Str, wanted: Wanted) -> Ranking {
-  claim lays_out(
-    result,
-    state.enrolled().filter_map(((id, trainee)) => season_standing(state, id, trainee.name)),
-    caller_id,
-    wanted,
-  )
+pub fn season_ranking(state: State, caller_id: Str, wanted: Wanted) -> Ranking {
+  claim lays_out(result, season_standings(state, last_season(state.town)), caller_id, wanted)
 
-  standings =
-    state.enrolled().filter_map(((id, trainee)) => season_standing(state, id, trainee.name))
-  Ranking(standings, caller_id, wanted)
+  Ranking(season_standings(state, last_season(state.town)), caller_id, wanted)
 }
 
-fn season_standing(state: State, id: Str, name: Str) -> Standing? {
-  spec days = season_before(state.town.today())
-  claim (result is none) == (days.count(day => points_on(state, id, day) is not none) == 0)
+// A day that counts toward the overall ranking. One from before the town began has no value.
+data SeasonDay { number: DayNumber, value: Value? }
+
+fn last_season(town: Town) -> List<SeasonDay> {
+  claim result.size == 30 and every i in 0..30 {
+    result[i].number == town.today() - 30 + i
+      and result[i].value == town.revealed_value(result[i].number)
+  }
+
+  first = town.today() - season_days
+  numbers = List.filled_by(season_days, i => first + i)
+  numbers.map(number => SeasonDay { number, value: town.revealed_value(number) })
+}
+
+fn season_standings(state: State, season: [SeasonDay]) -> List<Standing> {
+  claim result == state.enrolled()
+    .filter_map(((id, trainee)) => season_standing(state, season, id, trainee.name))
+
+  state.enrolled().filter_map(((id, trainee)) => season_standing(state, season, id, trainee.name))
+}
+
+fn season_standing(state: State, season: [SeasonDay], id: Str, name: Str) -> Standing? {
+  spec played = season.count(day => points_on(state, id, day) is not none)
+  claim (result is none) == (played == 0)
   claim if result is some(standing) {
-    standing.points == days.sum(day => points_on(state, id, day) else 0)
-      and standing.days_played == days.count(day => points_on(state, id, day) is not none)
+    standing.points == season.sum(day => points_on(state, id, day) else 0)
+      and standing.days_played == played
       and standing.score == standing.points
       and standing.id == id
       and standing.name == name
       and standing.miss is none
   }
 
-  earned = season_before(state.town.today()).map(day => day_standing(state, day, id, name)?.points)
-  points = earned.sum(it => it else 0)
-  days_played = earned.count(it => it is not none)
+  var points = 0, days_played = 0
+  for day in season {
+    figure = state.closed_figure(id, day.number) else continue
+    points += scoring.points(figure, day.value else continue)
+    days_played += 1
+  }
+
   if days_played == 0 { none } else { Standing { id, name, score: points, points, days_played } }
 }
 
-fn season_before(today: DayNumber) -> List<DayNumber> {
-  claim result.size == 30 and every i in 0..30 { result[i] == today - 30 + i }
-
-  List.filled_by(season_days, i => today - season_days + i)
-}
-
-spec fn points_on(state: State, id: Str, day: DayNumber) -> Int? {
-  scoring.points(try state.closed_figure(id, day), try state.town.revealed_value(day))
+spec fn points_on(state: State, id: Str, day: SeasonDay) -> Int? {
+  scoring.points(try state.closed_figure(id, day.number), try day.value)
 }
 
 // ## Laying out the rows

@@ -1,10 +1,13 @@
 // How a valuation and its review are sent.
 import json { Json }
+import server/store
 import /src/biases
 import /src/reviews { Evidence }
+import /src/state { Entry }
 import /src/tastes
 import /src/town { DayNumber, SaleId, Town }
 import /src/valuations { Adjustments, Usd, Valuation }
+import ./paging { Page, Wanted }
 
 pub data ComparisonReply {
   sale: SaleId,
@@ -85,4 +88,17 @@ pub fn ValuationReply.new(town: Town, day: DayNumber, valuation: Valuation) -> V
     submitted_at: valuation.submitted_at,
     review: reviews.gather(town, day, valuation).map(evidence => ReviewReply(evidence, valuation)),
   }
+}
+
+pub fn valuation_page(
+  town: Town,
+  take rows: store.Iter<Entry, Valuation>,
+  wanted: Wanted,
+) -> Page<ValuationReply> {
+  require not rows.has_started
+
+  // privacy.stet can follow a list's `map`, but not a read of the town inside `page`.
+  page = rows.page(wanted.from, wanted.limit, ((_, day), valuation) => (day, valuation))
+  items = page.items.map(((day, valuation)) => ValuationReply(town, day, valuation))
+  Page { items, next: page.next }
 }

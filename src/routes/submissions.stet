@@ -1,8 +1,9 @@
 // A trainee's own valuations.
 import error
 import server/http { Request, Response, SignedIn }
+import server/saved_state { Tx }
 import server/verbs { Verbs }
-import /src/state { database }
+import /src/state { database, State }
 import /src/town { DayNumber }
 import /src/valuations { Proposal, Refusal }
 import ./paging { Page, Wanted }
@@ -21,9 +22,13 @@ fn submit(
   proposal: Proposal,
 ) -> Response {
   database.write(request, caller, (state, tx) => {
-    valuation = state.submit(tx, day, proposal) catch Refusal(refusal) { fail explain(refusal) }
-    http.json_of(200, ValuationReply(state.town, day, valuation))
+    http.json_of(200, save(edit state, tx, day, proposal))
   })
+}
+
+pub fn save(edit state: State, tx: Tx, day: DayNumber, proposal: Proposal) -> ValuationReply {
+  valuation = state.submit(tx, day, proposal) catch Refusal(refusal) { fail explain(refusal) }
+  ValuationReply(state.town, day, valuation)
 }
 
 fn explain(refusal: Refusal) -> error.Error {
@@ -36,14 +41,17 @@ fn explain(refusal: Refusal) -> error.Error {
 }
 
 fn show(caller: SignedIn<Text>, day: DayNumber) -> ValuationReply {
-  state = database.state()
+  own_reply(database.state(), caller, day)
+}
+
+pub fn own_reply(state: State, caller: SignedIn<Text>, day: DayNumber) -> ValuationReply {
   ValuationReply(state.town, day, error.found(state.own_valuation(caller, day)))
 }
 
 fn list(caller: SignedIn<Text>, request: Request, wanted: Wanted) -> Page<ValuationReply> {
-  database.read(request, state => {
-    Page(state.own_valuations(caller).page(wanted.from, wanted.limit, ((_, day), valuation) => {
-      ValuationReply(state.town, day, valuation)
-    }))
-  })
+  database.read(request, state => own_page(state, caller, wanted))
+}
+
+pub fn own_page(state: State, caller: SignedIn<Text>, wanted: Wanted) -> Page<ValuationReply> {
+  replies.valuation_page(state.town, state.own_valuations(caller), wanted)
 }

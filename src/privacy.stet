@@ -1,0 +1,144 @@
+// Proves that no reply, order or refusal depends on today's tastes, and so on today's underlying
+// value, or on where tastes are heading. Nothing calls this code.
+//
+// Each function gives one route's reply two states that differ only in those secrets, and claims
+// that it can't tell them apart. One function for all the routes would take too long to prove.
+import error
+import server/http { SignedIn, Staff }
+import server/saved_state { Tx }
+import ./routes/days
+import ./routes/mentor
+import ./routes/paging { Wanted }
+import ./routes/rankings
+import ./routes/submissions
+import ./state { State }
+import ./town { DayNumber }
+import ./valuations { Proposal }
+
+type Holds = ProofOnly<Bool>
+
+// GET /today
+pub fn today(one: State, other: State) -> Holds fails nothing {
+  proved require one.differs_only_in_secrets(other)
+  claim result
+
+  agree(one, other, it => days.today_reply(it.town))
+}
+
+// GET /days/:day
+pub fn day(one: State, other: State, day: DayNumber) -> Holds fails nothing {
+  proved require one.differs_only_in_secrets(other)
+  claim result
+
+  agree(one, other, it => days.day_reply(it.town, day))
+}
+
+// GET /sales
+pub fn sales(one: State, other: State, wanted: Wanted) -> Holds fails nothing {
+  proved require one.differs_only_in_secrets(other)
+  claim result
+
+  agree(one, other, it => days.sales_page(it.town, wanted))
+}
+
+// GET /days/:day/valuation
+pub fn own_valuation(one: State, other: State, caller: SignedIn<Text>, day: DayNumber) -> Holds
+    fails nothing {
+  proved require one.differs_only_in_secrets(other)
+  claim result
+
+  agree(one, other, it => submissions.own_reply(it, caller, day))
+}
+
+// GET /valuations
+pub fn own_valuations(one: State, other: State, caller: SignedIn<Text>, wanted: Wanted) -> Holds
+    fails nothing {
+  proved require one.differs_only_in_secrets(other)
+  claim result
+
+  agree(one, other, it => submissions.own_page(it, caller, wanted))
+}
+
+// GET /days/:day/ranking
+pub fn day_ranking(
+  one: State,
+  other: State,
+  id: Str,
+  day: DayNumber,
+  wanted: rankings.Wanted,
+) -> Holds fails nothing {
+  proved require one.differs_only_in_secrets(other)
+  claim result
+
+  agree(one, other, it => rankings.day_ranking(it, id, day, wanted))
+}
+
+// GET /ranking
+pub fn season_ranking(one: State, other: State, id: Str, wanted: rankings.Wanted) -> Holds
+    fails nothing {
+  proved require one.differs_only_in_secrets(other)
+  claim result
+
+  agree(one, other, it => rankings.season_ranking(it, id, wanted))
+}
+
+// GET /mentor/biases
+pub fn class_biases(one: State, other: State, staff: Staff<Text>) -> Holds fails nothing {
+  proved require one.differs_only_in_secrets(other)
+  claim result
+
+  agree(one, other, it => mentor.class_reply(it, staff))
+}
+
+// GET /mentor/trainees
+pub fn trainees(one: State, other: State, staff: Staff<Text>, wanted: Wanted) -> Holds
+    fails nothing {
+  proved require one.differs_only_in_secrets(other)
+  claim result
+
+  agree(one, other, it => mentor.trainees_page(it, staff, wanted))
+}
+
+// GET /mentor/trainees/:id/valuations
+pub fn trainee_valuations(
+  one: State,
+  other: State,
+  staff: Staff<Text>,
+  id: Str,
+  wanted: Wanted,
+) -> Holds fails nothing {
+  proved require one.differs_only_in_secrets(other)
+  claim result
+
+  agree(one, other, it => mentor.valuations_page(it, staff, id, wanted))
+}
+
+// PUT /days/:day/valuation
+// A trainee may submit as often as they like, so the least hint would let them home in on the
+// answer. Nor is a secret copied into what's saved, where a later read could find it.
+pub fn submission(
+  edit one: State,
+  edit other: State,
+  tx: Tx,
+  day: DayNumber,
+  proposal: Proposal,
+) -> Holds fails nothing {
+  proved require one.differs_only_in_secrets(other)
+  claim result
+
+  first = outcome(() => submissions.save(edit one, tx, day, proposal))
+  second = outcome(() => submissions.save(edit other, tx, day, proposal))
+  proof_only(identical(first, second) and one.differs_only_in_secrets(other))
+}
+
+fn agree<T>(one: State, other: State, reply: fn(State) -> T fails error.Error) -> Holds {
+  first = outcome(() => reply(one))
+  second = outcome(() => reply(other))
+  proof_only(identical(first, second))
+}
+
+type Outcome<T> = replied(T) | refused(error.Error)
+
+fn outcome<T>(reply: fn() -> T fails error.Error) -> Outcome<T> {
+  :replied(reply() catch refusal { return :refused(refusal) })
+}
