@@ -2,6 +2,12 @@
 // would notice if a rule were weakened or removed.
 
 import ./samples { choice, noon, proposal_of, sample_town }
+import ./tastes { Tastes }
+
+// This lets another module's test change the town's secrets.
+pub fn set_fashion(edit state: State, fashion: Tastes) {
+  town.set_fashion(edit state.town, fashion)
+}
 
 fn plain_proposal(town: Town) -> Proposal {
   proposal_of(town, [choice(1, 50), choice(2, 25), choice(180, 25)])

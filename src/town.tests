@@ -3,6 +3,17 @@ import ./samples { noon, sample_town }
 
 fn at(text: Str) -> Moment { time.parse(text) else panic("that's a time") }
 
+// These two let other modules' tests change and read the town's secrets.
+pub fn set_fashion(edit town: Town, fashion: Tastes) {
+  _ = town.markets.update(town.today(), market => { market.fashion = fashion })
+}
+
+// What today's house is worth under the tastes of that many days ago.
+pub fn secret_value(town: Town, days_ago: Int) -> Value {
+  house = town.day(town.today())?.house else panic("the town has been founded")
+  town.tastes_on(town.today() - days_ago).value_of(house)
+}
+
 expect closing_time(at("2027-03-01T00:00:00Z")) == at("2027-03-02T00:00:00Z")
 expect closing_time(at("2027-03-01T12:00:00Z")) == at("2027-03-02T00:00:00Z")
 expect closing_time(at("2027-03-01T12:00:01Z")) == at("2027-03-03T00:00:00Z")
