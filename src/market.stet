@@ -66,13 +66,26 @@ pub fn Market.pass_night(edit self, edit rng: Rng) {
 // What a buyer paid, in dollars.
 pub type Price = Int where 1 <= it <= 200_000_000
 
+// How far a buyer strays from the value, in tenths of a percent.
+type Whim = Int where -200 <= it <= 200
+
 // Most buyers pay within 4% of the value. One in twelve is eccentric, and is 8% to 20% off.
 pub fn draw_price(edit rng: Rng, value: Value) -> Price {
-  whim_per_mille = if rng.below(12) == 0 {
+  claim result % 100 == 0 and 4 * value <= 5 * result < 6 * value + 500
+
+  whim = if rng.below(12) == 0 {
     rng.between(80, 200) * if rng.chance(0.5) { 1 } else { -1 }
   } else {
     rng.between(-20, 20) + rng.between(-20, 20)
   }
 
-  (value * (1_000 + whim_per_mille) / 1_000).round_up(100)
+  price_paid(value, whim)
+}
+
+// The buyer's offer, rounded up to $100.
+fn price_paid(value: Value, whim: Whim) -> Price {
+  claim result % 100 == 0
+  claim 1_000 * (result - 100) < value * (1_000 + whim) <= 1_000 * result
+
+  (value * (1_000 + whim)).ceil_div(1_000).round_up(100)
 }

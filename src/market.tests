@@ -22,6 +22,15 @@ test "buyers are fair on average, and a few are eccentric" {
   expect (luck.sum() / luck.size).abs() < 500
 }
 
+test price_paid {
+  400_000, 0    => 400_000
+  400_001, 0    => 400_100
+  400_099, 0    => 400_100
+  371_234, 15   => 376_900
+  371_234, -200 => 297_000
+  1_001, -100   => 1_000  // The offer is $900.90, and its cents count.
+}
+
 test "the fashion changes about once in 25 nights" {
   var rng = random.new(1), market = Market(edit rng), changes = 0
   for _ in 0..2_500 {

@@ -4,7 +4,7 @@ import random { Rng }
 import server/store
 import ./houses { Feature, House }
 import ./market { Market, Price }
-import ./tastes { Tastes, Value, is_within_a_percent }
+import ./tastes { Tastes, Value, is_within_a_percent, worth }
 
 const days_of_history = 30
 const other_sales_per_day = 5
@@ -135,6 +135,18 @@ pub fn Town.close_today(edit self, edit rng: Rng, now: Moment) {
 }
 
 fn Town.sell(edit self, edit rng: Rng, day: DayNumber, take house: House, now: Moment) -> SaleId {
+  // The price is one buyer's offer for this house under its own day's tastes.
+  claim before market.draw_price(_, value) {
+    (old @tastes).row(day) is some(then) and value == worth(old house, then)
+  }
+
+  claim market.draw_price.calls.size == 1
+  claim @sales.row(result) is some(sale)
+    and sale.day == day
+    and sale.house == old house
+    and last market.draw_price returned paid
+    and sale.price == paid
+
   id = @sales.size() + 1
   price = market.draw_price(edit rng, @tastes_on(day).value_of(house))
   @sales.insert(id, Sale { day, house, price, sold_at: now })

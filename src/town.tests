@@ -1,5 +1,5 @@
 import time
-import ./samples { noon, sample_town }
+import ./samples { noon, sample_tastes, sample_town }
 
 fn at(text: Str) -> Moment { time.parse(text) else panic("that's a time") }
 
@@ -48,12 +48,38 @@ test "over a year, tastes change a lot, but only by a little each day" {
   expect values.any(value => (value - values[0]).abs() * 20 > values[0])
 }
 
-test "every sale is priced by its own day's tastes" {
+test "no sale is further from its value than an eccentric buyer would go" {
   town = sample_town(each(0..3))
   for sale in town.latest_sales().values() {
     value = town.tastes_on(sale.day).value_of(sale.house)
     expect (sale.price - value).abs() <= value / 5 + 100
   }
+}
+
+// The prices of the sales that close day 31, if the same buyers come whatever else has changed.
+fn closing_prices(change: fn(edit Town)) -> List<Price> {
+  var town = sample_town(), rng = random.new(2)
+  change(edit town)
+  town.close_today(edit rng, noon)
+  town.latest_sales().limit(6).values().map(sale => sale.price)
+}
+
+test "every sale is priced by its own day's tastes" {
+  usual = sample_tastes()
+  prices = closing_prices(town => town.tastes.put(31, usual))
+
+  // Neither earlier tastes nor tomorrow's make any difference.
+  rate = each(1_000, 200_000)
+  other = Tastes { land: rate, space: rate, condition: rate, quiet: rate, schools: rate }
+  expect prices == closing_prices(town => {
+    town.tastes.put(31, usual)
+    for number in 1..=30 { town.tastes.put(number, other) }
+    set_fashion(edit town, other)
+  })
+
+  // If land is worth $100,000 more that day, each buyer pays that much more, give or take a whim.
+  dearer = closing_prices(town => town.tastes.put(31, Tastes { ..usual, land: 180_000 }))
+  for i, price in prices { expect 80_000 <= dearer[i] - price <= 120_000 }
 }
 
 fn is_allowed(make_edit: fn(edit Town)) -> Bool {
