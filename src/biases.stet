@@ -85,11 +85,33 @@ pub data Recurrence { bias: Bias, times: Int }
 // it's there at least three times more than its opposite, since erring both ways is noise and not a
 // habit. The commonest come first.
 pub fn recurring(shown: [Bias]) -> List<Recurrence> {
-  Set.of(shown)
-    .filter_map(bias => {
-      times = shown.count(it => it == bias)
-      opposed = shown.count(it => it == bias.opposite())
-      if times - opposed >= min_recurrences { Recurrence { bias, times } } else { none }
-    })
-    .sorted_by(it => (-it.times, it.bias.code()))
+  claim every it in result {
+    it.times == shown.count(other => other == it.bias) and keeps_returning(it.bias, shown)
+  }
+
+  claim every bias in shown {
+    if keeps_returning(bias, shown) {
+      any it in result { it.bias == bias }
+    }
+  }
+
+  distinct = Set.of(shown).keys()
+  found = distinct.filter_map(bias => {
+    times = shown.count(it => it == bias)
+    opposed = shown.count(it => it == bias.opposite())
+    if times - opposed >= min_recurrences { Recurrence { bias, times } } else { none }
+  })
+
+  prove every bias in shown { distinct.has(bias) }
+  prove every bias in distinct {
+    if keeps_returning(bias, shown) {
+      any it in found { it.bias == bias }
+    }
+  }
+
+  found.sorted_by(it => (-it.times, it.bias.code()))
+}
+
+spec fn keeps_returning(bias: Bias, shown: [Bias]) -> Bool {
+  shown.count(it => it == bias) - shown.count(it => it == bias.opposite()) >= 3
 }

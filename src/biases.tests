@@ -66,6 +66,19 @@ test "a bias keeps returning if it outnumbers its opposite by three" {
   expect recurring([habit, other, habit, habit, habit]) == [Recurrence { bias: habit, times: 4 }]
 }
 
+// The mentor's counts go by these names.
+test "each bias has a name of its own" {
+  all = Feature.all.map(it => Bias.overvalues(it))
+    + Feature.all.map(it => Bias.undervalues(it))
+    + [Bias.adjusts_high, :adjusts_low, :stale_sales, :eccentric_sales]
+  expect Set.of(all.map(bias => bias.code())).size == 12
+}
+
+test "biases that are as common as each other are listed by name" {
+  shown = List.filled(3, Bias.stale_sales) + List.filled(3, Bias.adjusts_low)
+  expect recurring(shown).map(it => it.bias) == [:adjusts_low, :stale_sales]
+}
+
 test "the commonest bias comes first" {
   shown = List.filled(3, Bias.overvalues(:quiet)) + List.filled(5, Bias.undervalues(:space))
   expect recurring(shown).map(it => it.times) == [5, 3]

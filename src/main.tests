@@ -336,6 +336,65 @@ test "the mentor sees a bias once it keeps returning, and until it's dropped" wi
   })
 }
 
+// The biases that keep returning in a trainee's own view of their reviews, by the rule in NOTES.md.
+fn own_habits(trainee: TestClient) -> List<(Text, Int)> {
+  reviews = trainee.get("/valuations?limit=10")
+  shown = List
+    .filled_by(reviews.int_at("items.size"), i => {
+      json.decode<List<Text>>(reviews.json_at("items.{i}.review.biases"))
+    })
+    .flat_map(it => it)
+
+  Set.of(shown)
+    .map(bias => (bias, shown.count(it => it == bias)))
+    .filter(((bias, times)) => times - shown.count(it => are_opposites(it, bias)) >= 3)
+    .sorted_by(((bias, times)) => (-times, bias[..]))
+}
+
+fn are_opposites(one: Str, other: Str) -> Bool {
+  stems = [one, other].map(bias => bias.replace("under", "over").replace("low", "high"))
+  one != other and stems[0] == stems[1]
+}
+
+test "the mentor's view of a class agrees with each trainee's own reviews" with scenarios {
+  with_server(() => {
+    mentor = log_in("mentor")
+    trainees = ["ann", "bo", "cy", "di", "ed"].map(name => sign_up(name))
+
+    // Ann aims high, Bo and Cy aim low, Di errs both ways, and Ed never plays.
+    for turn in 0..12 {
+      for i, dollars in [4_000_000, 1, 1, if turn % 2 == 0 { 4_000_000 } else { 1 }] {
+        if i != 2 or turn < 3 { state_figure(trainees[i], dollars) }
+      }
+
+      _ = close_today(mentor)
+    }
+
+    var counts = Map<Text, Int>()
+    listed = mentor.get("/mentor/trainees")
+    for i, trainee in trainees {
+      habits = own_habits(trainee)
+      for (bias, _) in habits { counts.increment(bias) }
+      rows =
+        habits.map(((bias, times)) => json.object().put("bias", bias).put("times", times).finish())
+      expect listed.text_at("items.{i}.id") == trainee.get("/me").text_at("id")
+      expect listed.int_at("items.{i}.reviewed") == [10, 10, 3, 10, 0][i]
+      expect listed.json_at("items.{i}.recurring") == "[{rows.join(",")}]"
+    }
+
+    expect counts.get("adjusts_high") == 1 and counts.get("adjusts_low") == 2
+    rows = counts.entry_list()
+      .sorted_by(it => (-it.value, it.key[..]))
+      .map(it => json.object().put("bias", it.key).put("trainees", it.value).finish())
+    class = mentor.get("/mentor/biases")
+    expect class.int_at("trainees") == 5 and class.json_at("recurring") == "[{rows.join(",")}]"
+
+    expect trainees[1].delete("/me").status() == 204
+    expect becomes_true(1m, () => mentor.get("/mentor/biases").int_at("trainees") == 4)
+    expect mentor.get("/mentor/biases").contains(`{"bias":"adjusts_low","trainees":1}`)
+  })
+}
+
 test "only the mentor sees a trainee's reviews, and not today's valuation" with scenarios {
   with_server(() => {
     (ann, bo, mentor) = (sign_up("ann"), sign_up("bo"), log_in("mentor"))
