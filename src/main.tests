@@ -118,6 +118,52 @@ test "only the mentor closes a day early" with scenarios {
   })
 }
 
+fn login_status(name: Str, password: Str) -> Int {
+  anonymous()
+    .post("/login", json.object().put("name", name).put("password", password).finish())
+    .status()
+}
+
+test "a trainee isn't made a mentor by having the name in the settings" with scenarios {
+  with_server(() => {
+    ann = sign_up("ann")
+    name = each("ann", "Ann")
+    start(["MENTOR_NAME={name}", "MENTOR_PASSWORD=another password"])
+    expect login_status(name, "another password") == 401
+    for session in [ann, log_in("ann")] {
+      expect session.get("/me").text_at("role") == "trainee"
+      expect session.post("/days/31/close", "").status() == 403
+    }
+
+    expect log_in("mentor").get("/mentor/biases").int_at("trainees") == 1
+  })
+}
+
+test "nobody can join under the mentor's name" with scenarios {
+  with_server(() => {
+    name = each("mentor", "Mentor")
+    expect anonymous().post("/join", "name={name}&password=another+password", :form).status() == 409
+    expect login_status(name, "another password") == 401
+    expect log_in("mentor").get("/mentor/biases").int_at("trainees") == 0
+  })
+}
+
+test "the settings add a mentor only once" with scenarios {
+  with_server(() => {
+    id = log_in("mentor").get("/me").text_at("id")
+    start(["MENTOR_PASSWORD=another password"])
+    expect login_status("mentor", "another password") == 401
+    expect log_in("mentor").get("/me").text_at("id") == id
+
+    // A new name adds a second mentor, and the first one stays gone after leaving.
+    start(["MENTOR_NAME=deputy", "MENTOR_PASSWORD=deputy password"])
+    expect log_in("deputy").get("/me").text_at("role") == "mentor"
+    expect log_in("mentor").delete("/me").status() == 204
+    start(["MENTOR_NAME=mentor", "MENTOR_PASSWORD=mentor password"])
+    expect login_status("mentor", "mentor password") == 401
+  })
+}
+
 test "when two requests close the same day, only one day passes" with scenarios {
   with_server(() => {
     mentor = log_in("mentor")
