@@ -21,6 +21,8 @@ pub fn State.enrolled(self) -> List<(Text, Trainee)> {
 }
 
 pub fn State.own_valuation(self, caller: SignedIn<Text>, day: DayNumber) -> Valuation? {
+  claim result == @valuations.row((caller.id, day))
+
   @valuations.get((caller.id, day))
 }
 
@@ -28,6 +30,10 @@ pub fn State.own_valuation(self, caller: SignedIn<Text>, day: DayNumber) -> Valu
 pub fn State.own_valuations(self, caller: SignedIn<Text>) -> store.Iter<Entry, Valuation> {
   from self
   claim not result.has_started
+  claim every id: Text, day: DayNumber {
+    result.rows_left().get((id, day))
+      == if id == caller.id { @valuations.row((id, day)) } else { none }
+  }
 
   @valuations.all().under(caller.id).reversed()
 }
@@ -51,6 +57,17 @@ pub fn State.closed_valuations(
 ) -> store.Iter<Entry, Valuation> {
   from self
   claim not result.has_started
+  claim every id: Text, day: DayNumber {
+    result.rows_left().get((id, day))
+      == if id == trainee_id and day < @town.today() { @valuations.row((id, day)) } else { none }
+  }
+
+  // Not even the mentor is shown a valuation that could still be changed.
+  claim every day: DayNumber, now: Moment {
+    if @town.is_valid() and @town.is_open(day, now) {
+      result.rows_left().get((trainee_id, day)) is none
+    }
+  }
 
   @valuations.all().under(trainee_id).before((trainee_id, @town.today())).reversed()
 }

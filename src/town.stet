@@ -165,11 +165,16 @@ fn closing_time(opened_at: Moment) -> Moment { (opened_at + 12h).round_up(24h) }
 
 // ## Rules for every change
 
-// What holds of the whole town. `State.rules` proves that no change can make it false.
+// A closed day's sale is of its house on that day, and only today can be open. `State.rules` proves
+// that no change can make this false.
 pub spec fn Town.is_valid(self) -> Bool {
   every number: DayNumber {
-    if @days.row(number) is some(day) and day.sale is some(id) {
-      @sales.row(id) is some(sale) and sale.day == number and sale.house == day.house
+    if @days.row(number) is some(day) {
+      if day.sale is some(id) {
+        @sales.row(id) is some(sale) and sale.day == number and sale.house == day.house
+      } else {
+        number == @today()
+      }
     }
   }
 }
