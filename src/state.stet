@@ -116,6 +116,13 @@ pub fn State.enroll(edit self, tx: Tx, name: Str) { @trainees.insert(tx.user_id,
 
 // A second valuation on the same day replaces the first.
 pub fn State.submit(edit self, tx: Tx, day: DayNumber, proposal: Proposal) -> Valuation {
+  // The rules would also hold if every valuation were refused, or another were saved in its place.
+  claim if (old self).is_trainee(tx.user_id) and (old @town).is_open(day, tx.now) {
+    if proposal.check(old @town, tx.now) returns checked {
+      succeeds and result == checked and @valuations.row((tx.user_id, day)) == checked
+    }
+  }
+
   if not @is_trainee(tx.user_id) { fail error.forbidden("Only a trainee can play.") }
   _ = error.found(@town.day(day))
   if not @town.is_open(day, tx.now) { fail day_closed() }
