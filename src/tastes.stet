@@ -91,3 +91,10 @@ pub spec fn is_within_a_percent(new: Int, earlier: Int) -> Bool {
 pub proof fn values_move_slowly(tastes: Tastes, fashion: Tastes, house: House) {
   claim is_within_a_percent(tastes.drift_toward(fashion).value_of(house), tastes.value_of(house))
 }
+
+// The same goes for any two days' tastes that the rule on saved data lets through.
+pub proof fn near_tastes_give_near_values(next: Tastes, last: Tastes, house: House) {
+  require next.is_near(last)
+
+  claim is_within_a_percent(next.value_of(house), last.value_of(house))
+}
