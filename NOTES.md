@@ -13,6 +13,10 @@ SPEC.md is a short brief, so these were decided without the owner.
 - **When is morning?** At midnight UTC, for everyone. There is one town and one class per server.
 - **Who may join?** Anyone who can reach the server. Nothing stops one person from having two
   accounts, and so two tries at a day.
+- **How hidden are past tastes?** They're never sent, but a closed day's underlying value and
+  reviews are exact, so a player who solves for the tastes can come close to today's. That's taken
+  to be the study that the game rewards. Rounding those amounts would blur it, but a review's parts
+  would no longer add up exactly.
 
 ## What must always hold
 1. My valuation rests only on three different sales that were completed before I submitted it.
@@ -22,8 +26,10 @@ SPEC.md is a short brief, so these were decided without the owner.
    neither drift nor luck is counted as a poor adjustment.
 5. Nobody sees the answer, or my valuation, while the day is open. Once it has closed, nobody can
    change either one, though my valuations are deleted if I leave.
-6. The town's tastes change only a little from one day to the next.
+6. The town's tastes change only a little from one day to the next, and nothing that anyone is sent
+   depends on today's.
 7. Only the mentor and I see my reviews, and only I can submit for me.
+8. A day's sale is of the house that I valued, and my review and my rank use the same value for it.
 
 ## Other rules
 - A day closes at the first midnight that's at least twelve hours after it opened.
@@ -32,7 +38,8 @@ SPEC.md is a short brief, so these were decided without the owner.
 - The mentor can't play, and sees a valuation only once its day has closed.
 - A mentor's name has to be one that no member has, and the settings add it only once.
 - Everyone sees each player's name, points and miss for a closed day. Nobody is sent the tastes.
-- Equal scores share a rank, and are listed by name. A day that wasn't played earns nothing.
+- Equal scores share a rank, and are listed by name, with capitals before small letters. A day that
+  wasn't played earns nothing.
 - An adjustment that's left out is 0. One may be up to $10 million either way, and a figure has to
   be above 0. Each weight is at least 1.
 - `overvalues_FEATURE` and `undervalues_FEATURE` mean making too much or too little of the
