@@ -1,0 +1,49 @@
+# Reviews
+
+## 2027-01-08: independent review
+
+### Tried
+- On the built server: odd numbers, days, names, cursors and JSON, repeated requests, another
+  trainee's cursor, and leaving just before a kill.
+- A 400-day game, with drift, luck, points, ranks and thirty-day totals checked against a separate
+  model. They all agreed.
+- 3,000 trainees for 31 days, with one day closed as they submitted. Just as many were ranked as
+  were accepted, the rankings and the mentor's views took under 50 ms, and a kill changed none.
+- In scenes: a full disk, a failing disk and crashes at midnight, and a clock moved each way.
+- Five planted slips: a reply's adjusted price, a day's underlying value, a bias's opposite, tastes
+  that never move, and a leaver's valuations kept. No claim noticed any, and tests caught each.
+- A submission took no longer for a good figure than for a bad one. I didn't try to recover the
+  random generator's seed.
+
+### Bugs
+1. **A comparison with no adjustments is refused** (minor). Submit a valuation that adds up, with
+   one comparison written as `{"sale": 180, "weight": 50}`. It should be saved, since NOTES.md says
+   that an adjustment that's left out is 0. It got 400, `comparisons[0].adjustments: is needed`.
+
+### For the owner to decide
+1. **The hidden tastes can be solved, which beats appraising.** Closed days' values and reviews are
+   exact, and tastes move in even steps. One account's script averaged 989 points of 1,000. With
+   five accounts' reviews, a script named today's value to the dollar on 361 of 397 days. Nearly
+   perfect adjustments to three of yesterday's sales, picked at random, averaged about 820. Uneven
+   steps would end the exact hits, but not the lead. That would take showing values and reviews late
+   or roughly.
+2. **One eccentric buyer of a comparison can decide who wins.** Two trainees adjusted equally well.
+   On the 156 days when just one of them had used an eccentric sale, that one lost 153 times. The
+   program reads SPEC.md's "one eccentric buyer" as the buyer of the day's house. The alternative is
+   to take `buyer_luck_in_comparisons` out of the score, so that spotting odd sales earns nothing.
+3. **Adjustments have to add up, but needn't make sense.** A comparison that was adjusted to minus
+   $9.6 million was accepted. So a trainee can pick any figure and work backward, and only their
+   biases show it. The alternative is to limit adjustments to a share of the price.
+4. **Opposite mistakes in one valuation hide each other.** For 397 days, a trainee adjusted one sale
+   the wrong way for schools, and two more where there was no difference. No review showed a bias
+   about schools. The alternative is to judge each comparison by itself.
+5. **Anyone may join, many times, under a look-alike name.** "аnn" with a Cyrillic а was accepted
+   beside "ann". The mentor can't remove anyone, and nobody can reset a password. The alternative
+   is invitations.
+6. **The only mentor can leave,** and a trainee can then join as "mentor", though without the role.
+   It takes a restart with a new `MENTOR_NAME` to get another. A trainee who leaves also drops out
+   of past rankings, which can change an old day's winner.
+7. **A clock that was wrongly ahead stalls the game.** After one minute a year ahead, the next day
+   stayed open, due to close in a year, until the mentor closed it. Six sales kept the future date.
+8. **`role` has two forms.** /join and /me send "trainee" or "mentor", and /login sends 0 or 1.
+   Making them agree would change /login's reply for any client that reads it now.
