@@ -196,6 +196,17 @@ test "a valuation can be replaced until its day closes" with scenarios {
   })
 }
 
+test "a comparison can be sent with no adjustments at all" with scenarios {
+  with_server(() => {
+    ann = sign_up("ann")
+    body = json.encode(proposal(ann)).replace(`,"adjustments":` + json.encode(Adjustments {}), "")
+    expect not body.contains("adjustments")
+    saved = ann.put("/days/31/valuation", body)
+    expect saved.status() == 200
+    expect saved.int_at("comparisons.0.adjusted_price") == saved.int_at("comparisons.0.price")
+  })
+}
+
 test "once the house has sold, a valuation comes with its review" with scenarios {
   with_server(() => {
     ann = sign_up("ann")
