@@ -48,3 +48,17 @@ test "the weights have to come to 100" {
   proposal = proposal_of(town, [choice(1, 33), choice(2, 33), choice(3, 33)])
   expect proposal.check(town, noon) fails :weights_come_to(99)
 }
+
+// A trainee who names no feature may send an empty `adjustments`, or leave that out too.
+test "whatever is left out is 0, and the rest are read as they were sent" (
+  named: List<(Feature, Adjustment)>,
+) {
+  amounts = Map.of(named, ((feature, dollars)) => ("{feature.name}", dollars))
+  var sent = json.object().put("sale", 180).put("weight", 50)
+  if not amounts.is_empty() or each(false, true) { sent = sent.put("adjustments", amounts) }
+
+  received = json.decode_strict<Choice>(sent.finish())
+  for feature in Feature.all {
+    expect received.adjustments.amount(feature) == (amounts.get(feature.name) else 0)
+  }
+}
