@@ -19,6 +19,7 @@
 1. **A comparison with no adjustments is refused** (minor). Submit a valuation that adds up, with
    one comparison written as `{"sale": 180, "weight": 50}`. It should be saved, since NOTES.md says
    that an adjustment that's left out is 0. It got 400, `comparisons[0].adjustments: is needed`.
+   This has since been fixed.
 
 ### For the owner to decide
 1. **The hidden tastes can be solved, which beats appraising.** Closed days' values and reviews are

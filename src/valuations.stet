@@ -34,7 +34,7 @@ pub fn Adjustments.amount(self, feature: Feature) -> Adjustment {
 pub fn Adjustments.total(self) -> Int { @space + @condition + @quiet + @schools }
 
 // What a trainee sends.
-pub data Choice is Json { sale: SaleId, weight: Weight, adjustments: Adjustments }
+pub data Choice is Json { sale: SaleId, weight: Weight, adjustments: Adjustments = Adjustments {} }
 pub data Proposal is Json { figure: Figure, comparisons: [Choice; 3] }
 
 pub data Comparison { sale: SaleId, price: Price, weight: Weight, adjustments: Adjustments }
