@@ -1,7 +1,8 @@
 # Notes
 
 ## Open questions
-SPEC.md is a short brief, so these were decided without the owner.
+SPEC.md is a short brief, so these were decided without the owner. REVIEWS.md shows what some of
+them allow, and has more questions for the owner.
 
 - **How do three adjusted prices make one figure?** The trainee weights them in whole percents, as
   an appraiser does. A plain average of three would need rounding, and the brief says "exactly".
@@ -14,9 +15,9 @@ SPEC.md is a short brief, so these were decided without the owner.
 - **Who may join?** Anyone who can reach the server. Nothing stops one person from having two
   accounts, and so two tries at a day.
 - **How hidden are past tastes?** They're never sent, but a closed day's underlying value and
-  reviews are exact, so a player who solves for the tastes can come close to today's. That's taken
-  to be the study that the game rewards. Rounding those amounts would blur it, but a review's parts
-  would no longer add up exactly.
+  reviews are exact, and tastes move in even steps. So a player who solves for them can often name
+  today's value to the dollar. That's taken to be the study that the game rewards. Showing those
+  amounts late or roughly would blur it, at the cost of prompt, exact reviews.
 
 ## What must always hold
 1. My valuation rests only on three different sales that were completed before I submitted it.
@@ -26,8 +27,8 @@ SPEC.md is a short brief, so these were decided without the owner.
    neither drift nor luck is counted as a poor adjustment.
 5. Nobody sees the answer, or my valuation, while the day is open. Once it has closed, nobody can
    change either one, though my valuations are deleted if I leave.
-6. The town's tastes change only a little from one day to the next, and nothing that anyone is sent
-   depends on today's.
+6. The town's tastes change only a little from one day to the next, and nobody is told more about
+   today's than the closed days show.
 7. Only the mentor and I see my reviews, and only I can submit for me.
 8. A day's sale is of the house that I valued, and my review and my rank use the same value for it.
 
@@ -35,6 +36,7 @@ SPEC.md is a short brief, so these were decided without the owner.
 - A day closes at the first midnight that's at least twelve hours after it opened.
 - The town waits while the server is down. The overdue day closes, and no others are skipped.
 - If the clock is set back, a sale that's dated in the future can't be used until its time comes.
+  The open day keeps its deadline, however far off that is, unless the mentor closes it.
 - The mentor can't play, and sees a valuation only once its day has closed.
 - A mentor's name has to be one that no member has, and the settings add it only once.
 - Everyone sees each player's name, points and miss for a closed day. Nobody is sent the tastes.
@@ -44,7 +46,8 @@ SPEC.md is a short brief, so these were decided without the owner.
   be above 0. Each weight is at least 1.
 - `overvalues_FEATURE` and `undervalues_FEATURE` mean making too much or too little of the
   differences in it, by more than a fifth and by more than 0.25% of the house's value. Adjusting
-  where there's no difference overvalues it, and adjusting the wrong way undervalues it.
+  where there's no difference overvalues it, and adjusting the wrong way undervalues it. The three
+  comparisons are judged together, by their weights, so opposite mistakes in a feature can cancel.
 - `adjusts_high` and `adjusts_low` mean poor adjustments of over 2% of the value, `stale_sales`
   drift of over 2%, and `eccentric_sales` luck in the comparisons of over 3%.
 - A bias keeps returning if a trainee's last ten reviews show it at least three more times than its

@@ -75,12 +75,14 @@ A list takes `limit`, up to 200, and `from`, which is the previous page's `next`
 **Saved data,** for every route and job:
 - Every saved valuation rests on three different sales that were completed before it was submitted,
   at their real prices, and its adjusted prices add up exactly to its figure. Every valuation that
-  meets those rules is accepted from a trainee while its day is open, and saved as it was sent.
+  meets those rules, within NOTES.md's limits on amounts, is accepted from a trainee while its day
+  is open, and saved as it was sent.
 - Only a trainee can save their own valuation, and only while its day is open. After that, it stays
   as it is until they leave. Sales, closed days and each day's tastes never change.
 - A closed day's sale is of that day's house, and only today can be open. A sale is made as its day
   closes, and has that time. Only a new town's first thirty days are dated earlier.
-- No taste moves by more than 1% overnight, and nor does a house's value in the same condition.
+- No taste moves by more than 1% overnight, and nor does a house's value in the same condition. That
+  tastes move at all is only tested.
 
 **Prices.** A house's underlying value is its plot plus each feature at that day's rate. The
 function that sells a house saves that value, moved by up to 20% and rounded up to $100. How often
@@ -93,30 +95,29 @@ buyers stray how far is only tested.
   `buyer_luck_in_comparisons`, and the three parts add up to the error. Fair adjustments leave
   nothing in `poor_adjustments`, and show no bias about any feature. No choice of adjustments
   changes drift or luck.
-- Of the biases that a trainee's reviews show, just those that outnumber their opposites by three
-  are called recurring, each with its count. Picking the last ten reviews is only tested.
+- A bias is called recurring, with its count, just when it outnumbers its opposite by three or more.
+  Which biases are opposites, and picking the last ten reviews, are only tested.
 
 **Rankings.** A day's score is the figure's distance from the underlying value, and the rankings
 never read a sale. Points follow the formula above, and the overall score is their sum over the last
-thirty closed days. Every trainee who played is listed, best first and then by name. A rank is one
-more than the number who did better, on every page and in the caller's own row.
+thirty closed days. Every trainee who played and hasn't left is listed, best first and then by name.
+A rank is one more than the number who did better, on every page and in the caller's own row.
 
 **Secrets:**
-- No reply, order or refusal depends on today's tastes, today's underlying value or where tastes are
-  heading. That's proved in src/privacy.stet, for submitting a valuation and for each of the ten GET
-  routes that read the game's data.
+- No reply or refusal tells more than the closed days do about today's tastes, today's underlying
+  value or where tastes are heading. That's proved in src/privacy.stet, for submitting a valuation
+  and for each of the ten GET routes that read the game's data.
 - Looking up an underlying value, a review or a figure for the rankings gives nothing until the day
-  has closed. A trainee's own lists are drawn from their own valuations alone, and the mentor's
-  from none that's still open.
+  has closed. Looking up a trainee's own valuations gives nobody else's, and the mentor's lookup
+  gives none that's still open.
 
 ### Where the proofs stop
 
 - A proof about a reply covers the function that builds it. That each handler passes that function
   the real caller and inputs, and sends its result as JSON, is only tested. So is the secrecy of the
   account routes, of closing a day, and of any route that's missing from src/privacy.stet.
-- A closed day's underlying value and reviews are worked out from its tastes, so they're evidence
-  about those, and today's are within 1% of yesterday's. That's the game. That the tastes themselves
-  are never sent is kept by giving them no JSON form, and letting only the reviews look them up.
+- The closed days tell a lot. Their tastes are never sent, but a player can solve for them from the
+  underlying values and reviews, and then often name today's value to the dollar (REVIEWS.md).
 - Nothing is proved or tested about how long a reply takes, or about predicting the random draws.
 - The proofs say nothing of a request that panics, and take the store library on trust. That each
   closed day has its own house's sale is proved from an empty store, and isn't checked again for
@@ -132,6 +133,8 @@ house and date, and how fast tastes move. A change that breaks one saves nothing
 - That every route, including any that's added, answers outsiders alike in two towns whose tastes
   moved opposite ways overnight, and whether or not another trainee has submitted today.
 - Who can call which route, and that a mentor's name has to be free and is added only once.
+- That replies show a day, a sale and a valuation's own figures as they were saved.
+- That a trainee's valuations are deleted when they leave.
 - The thresholds for each bias, the order of recurring ones, and the mentor's counts for the class.
 - How houses and buyers are drawn, closing at midnight, and paging through sales and valuations.
 - What survives races, crashes and disk faults.
