@@ -1,23 +1,7 @@
 # Notes
 
 ## Open questions
-SPEC.md is a short brief, so these were decided without the owner. REVIEWS.md shows what some of
-them allow, and has more questions for the owner.
-
-- **How do three adjusted prices make one figure?** The trainee weights them in whole percents, as
-  an appraiser does. A plain average of three would need rounding, and the brief says "exactly".
-- **May a trainee adjust for the date of a sale?** No, only for space, condition, quiet and schools.
-  So market drift is the cost of choosing old sales, and can't be mixed up with a bad adjustment.
-- **Does an eccentric buyer of a comparison count?** Yes. The buyer of the day's house has no effect
-  on the rankings. But past prices are what buyers really paid, and spotting an odd one is part of
-  the game.
-- **When is morning?** At midnight UTC, for everyone. There is one town and one class per server.
-- **Who may join?** Anyone who can reach the server. Nothing stops one person from having two
-  accounts, and so two tries at a day.
-- **How hidden are past tastes?** They're never sent, but a closed day's underlying value and
-  reviews are exact, and tastes move in even steps. So a player who solves for them can often name
-  today's value to the dollar. That's taken to be the study that the game rewards. Showing those
-  amounts late or roughly would blur it, at the cost of prompt, exact reviews.
+None.
 
 ## What must always hold
 1. My valuation rests only on three different sales that were completed before I submitted it.
@@ -33,6 +17,16 @@ them allow, and has more questions for the owner.
 8. A day's sale is of the house that I valued, and my review and my rank use the same value for it.
 
 ## Other rules
+- There is one town and one class per server, and morning is at midnight UTC for everyone.
+- Anyone who can reach the server may join. Nothing stops one person from having two accounts, and
+  so two tries at a day. A trainee who leaves drops out of past rankings too.
+- The trainee weights the three adjusted prices in whole percents, so nothing is rounded.
+- A trainee adjusts only for space, condition, quiet and schools, and not for the date of a sale. So
+  market drift is the cost of choosing old sales, and can't be mixed up with a bad adjustment.
+- SPEC.md's "one eccentric buyer" is the buyer of the day's house. Past prices are what buyers
+  really paid, and choosing sound comparisons is the trainee's job, so an odd one does cost points.
+- A closed day's underlying value and reviews are prompt and exact. Working out past tastes from
+  them is fair study, even though it can often give today's value to the dollar.
 - A day closes at the first midnight that's at least twelve hours after it opened.
 - The town waits while the server is down. The overdue day closes, and no others are skipped.
 - If the clock is set back, a sale that's dated in the future can't be used until its time comes.
@@ -42,8 +36,8 @@ them allow, and has more questions for the owner.
 - Everyone sees each player's name, points and miss for a closed day. Nobody is sent the tastes.
 - Equal scores share a rank, and are listed by name, with capitals before small letters. A day that
   wasn't played earns nothing.
-- An adjustment that's left out is 0. One may be up to $10 million either way, and a figure has to
-  be above 0. Each weight is at least 1.
+- An adjustment that's left out is 0. One may be up to $10 million either way, however little sense
+  it makes, and a figure has to be above 0. Each weight is at least 1.
 - `overvalues_FEATURE` and `undervalues_FEATURE` mean making too much or too little of the
   differences in it, by more than a fifth and by more than 0.25% of the house's value. Adjusting
   where there's no difference overvalues it, and adjusting the wrong way undervalues it. The three

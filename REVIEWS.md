@@ -22,6 +22,8 @@
    This has since been fixed.
 
 ### For the owner to decide
+The owner has since decided all of these, and NOTES.md has the rules.
+
 1. **The hidden tastes can be solved, which beats appraising.** Closed days' values and reviews are
    exact, and tastes move in even steps. One account's script averaged 989 points of 1,000. With
    five accounts' reviews, a script named today's value to the dollar on 361 of 397 days. Nearly
