@@ -1,6 +1,6 @@
 import ./houses { House }
 import ./reviews { PastSale }
-import ./samples { sample_house, sample_tastes, valuation_of }
+import ./samples { adjusting_schools, schools_evidence, sample_house, sample_tastes, valuation_of }
 import ./tastes { Tastes }
 import ./valuations { Adjustments }
 
@@ -40,6 +40,38 @@ test "adjusting for a difference that isn't there overvalues the feature" {
   expect biases_with(same, Adjustments { quiet: 925 }) == []
   expect biases_with(same, Adjustments { quiet: each(926, -926, 7_400) }) == ["overvalues_quiet"]
   expect biases_with(same, Adjustments { quiet: 7_401 }) == ["overvalues_quiet", "adjusts_high"]
+}
+
+fn biases_for_schools(a: Int, b: Int, c: Int) -> List<Text> {
+  shown_by(adjusting_schools(a, b, c), schools_evidence()).map(bias => bias.code())
+}
+
+test "opposite mistakes about a feature are inconsistent, even if they cancel out" {
+  valuation = adjusting_schools(-20_000, 40_000, 40_000)
+  expect schools_evidence().split_error(valuation).poor_adjustments == 0
+  expect biases_for_schools(-20_000, 40_000, 40_000) == ["inconsistent_schools"]
+}
+
+test "a feature is inconsistent once either total is over the allowance" {
+  expect biases_for_schools(16_000, 8_000, 0) == []
+  expect biases_for_schools(16_000, 8_001, 0) == ["inconsistent_schools"]
+  expect biases_for_schools(15_999, 8_000, 0) == ["inconsistent_schools"]
+}
+
+test "a feature that's overvalued or undervalued isn't also inconsistent" {
+  expect biases_for_schools(30_000, 0, 0) == ["overvalues_schools"]
+  expect biases_for_schools(0, 10_000, 0) == ["undervalues_schools"]
+}
+
+test "an inconsistent feature is listed in that feature's place" {
+  valuation = valuation_of(schools_evidence(), [
+    Adjustments { space: 30_000, schools: -20_000 },
+    Adjustments { schools: 40_000 },
+    Adjustments { schools: 40_000 },
+  ])
+
+  expect shown_by(valuation, schools_evidence()).map(bias => bias.code())
+    == ["overvalues_space", "inconsistent_schools", "adjusts_high"]
 }
 
 test "stale and eccentric sales are told apart from poor adjustments" {

@@ -393,6 +393,41 @@ test "the mentor sees a bias once it keeps returning, and until it's dropped" wi
   })
 }
 
+// Adjusts one sale the wrong way for schools, and two more where schools don't differ, so that the
+// mistakes cancel. The first has so little weight that the town's real tastes hardly matter.
+fn submit_opposite_mistakes(trainee: TestClient) {
+  today = trainee.get("/today")
+  schools = today.int_at("house.schools")
+  sales = json.decode<List<days.SaleReply>>(trainee.get("/sales?limit=200").json_at("items"))
+  odd = sales.first_where(it => (it.house.schools - schools).abs() == 1) else panic("none is near")
+  [b, c, ..] = sales.filter(it => it.house.schools == schools) else panic("too few are alike")
+  wrong_way = 1_000_000 * (odd.house.schools - schools)
+  sent = Proposal {
+    figure: Usd.units(odd.price + 50 * (b.price + 10_000) + 49 * (c.price + 10_000)),
+    comparisons: [
+      choice(odd.id, 1, Adjustments { schools: wrong_way, space: -wrong_way }),
+      choice(b.id, 50, Adjustments { schools: 10_000 }),
+      choice(c.id, 49, Adjustments { schools: 10_000 }),
+    ],
+  }
+
+  expect submit(trainee, today.int_at("day"), sent).status() == 200
+}
+
+test "the mentor sees a trainee whose mistakes about schools keep canceling out" with scenarios {
+  with_server(() => {
+    (ann, mentor) = (sign_up("ann"), log_in("mentor"))
+    for number in 31..=33 {
+      submit_opposite_mistakes(ann)
+      _ = close_today(mentor)
+      expect ann.get("/days/{number}/valuation").contains("inconsistent_schools")
+    }
+
+    expect recurring_biases(mentor).contains(`{"bias":"inconsistent_schools","times":3}`)
+    expect mentor.get("/mentor/biases").contains(`{"bias":"inconsistent_schools","trainees":1}`)
+  })
+}
+
 // The biases that keep returning in a trainee's own view of their reviews, by the rule in NOTES.md.
 fn own_habits(trainee: TestClient) -> List<(Text, Int)> {
   reviews = trainee.get("/valuations?limit=10")

@@ -1,7 +1,7 @@
 // Samples for the tests to share.
 import random
 import ./houses { Feature, House }
-import ./reviews { Evidence }
+import ./reviews { Evidence, PastSale }
 import ./tastes { Tastes }
 import ./town { Town }
 import ./valuations { Adjustments, Choice, Comparison, Proposal, Usd, Valuation, Weight }
@@ -50,4 +50,21 @@ pub fn valuation_of(evidence: Evidence, adjustments: [Adjustments; 3]) -> Valuat
 
   figure = Usd.units(list.sum(it => it.weight * it.adjusted_price()))
   Valuation(figure, [list[0], list[1], list[2]], noon)
+}
+
+// A $400,000 house and three sales that are just like it, except that the first has schools which
+// are worth $20,000 less. Under `valuation_of`'s weights, the allowance for schools is $2,000.
+pub fn schools_evidence() -> Evidence {
+  tastes = Tastes { land: 85_000, space: 1_500, condition: 15_000, quiet: 10_000, schools: 20_000 }
+  twin = PastSale { house: House { ..sample_house(), space: 120 }, price: 400_000, tastes }
+  poorer = PastSale { house: House { ..twin.house, schools: 2 }, price: 380_000, tastes }
+  Evidence { subject: twin, compared: [poorer, twin, twin] }
+}
+
+pub fn adjusting_schools(a: Int, b: Int, c: Int) -> Valuation {
+  valuation_of(schools_evidence(), [
+    Adjustments { schools: a },
+    Adjustments { schools: b },
+    Adjustments { schools: c },
+  ])
 }

@@ -1,3 +1,5 @@
+import /src/samples { adjusting_schools, schools_evidence }
+
 fn habits(recurring: [Bias]) -> Habits {
   Habits { reviewed: 10, recurring: recurring.map(bias => Recurrence { bias, times: 4 }) }
 }
@@ -23,3 +25,16 @@ test "the class's biases are counted by trainee, commonest first and then by nam
 }
 
 expect tally([]) == ClassReply { trainees: 0, recurring: [] }
+
+test "an inconsistent feature recurs like any other bias, and has no opposite" {
+  (inconsistent, fair, expected) =
+    each((3, 4, ["inconsistent_schools", "overvalues_schools"]), (2, 5, ["overvalues_schools"]))
+
+  recent = List.filled(inconsistent, adjusting_schools(-20_000, 40_000, 40_000))
+    + List.filled(3, adjusting_schools(30_000, 0, 0))
+    + List.filled(fair, adjusting_schools(20_000, 0, 0))
+  found = Habits(recent.map(valuation => biases.shown_by(valuation, schools_evidence())))
+  expect found.recurring.map(it => (it.bias.code(), it.times))
+    == expected.map(bias => ("{bias}", 3))
+  expect tally([found]).recurring == expected.map(bias => SharedBias { bias, trainees: 1 })
+}
