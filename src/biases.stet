@@ -1,6 +1,7 @@
 // The habits that a valuation shows, and which of them keep returning.
 import ./houses { Feature }
 import ./reviews { Evidence, is_fair }
+import ./tastes { worth }
 import ./valuations { Usd, Valuation }
 
 // A new valuation pushes the oldest out, so a habit that's been dropped stops being reported.
@@ -37,6 +38,11 @@ fn Bias.opposite(self) -> Bias? {
 }
 
 pub fn shown_by(valuation: Valuation, evidence: Evidence) -> List<Bias> {
+  // No mistake can hide another, and nobody is blamed for a feature that they judged well enough.
+  claim every feature: Feature {
+    is_misjudged(valuation, evidence, feature) == any bias in result { bias.is_about(feature) }
+  }
+
   var shown = Feature.all.filter_map(feature => feature_bias(valuation, evidence, feature))
   parts = evidence.split_error(valuation)
   one_percent = Usd.units(evidence.subject.value())
@@ -77,6 +83,29 @@ fn feature_bias(valuation: Valuation, evidence: Evidence, feature: Feature) -> B
   if made.units > fair.units + allowance { return :overvalues(feature) }
   if made.units < fair.units - allowance { return :undervalues(feature) }
   none
+}
+
+spec fn Bias.is_about(self, feature: Feature) -> Bool {
+  self == :overvalues(feature) or self == :undervalues(feature)
+}
+
+// The comparisons that made too much of the feature come to more than the allowance, whatever the
+// others did, or those that made too little of it do. The totals are in cents.
+spec fn is_misjudged(valuation: Valuation, evidence: Evidence, feature: Feature) -> Bool {
+  (house, tastes) = (evidence.subject.house, evidence.subject.tastes)
+  rows = [0, 1, 2].map(i => {
+    comparison = valuation.comparisons[i]
+    made = comparison.adjustments.amount(feature)
+    fair = tastes.rate(feature) * (house.level(feature) - evidence.compared[i].house.level(feature))
+    excess = if fair > 0 { made - fair } else if fair < 0 { fair - made } else { made.abs() }
+    (comparison.weight * fair.abs(), comparison.weight * excess)
+  })
+
+  fair = rows.sum(it => it.0)
+  too_much = rows.sum(it => max(it.1, 0))
+  too_little = rows.sum(it => max(-it.1, 0))
+  worst = max(too_much, too_little)
+  5 * worst > fair and 4 * worst > worth(house, tastes)
 }
 
 pub data Recurrence { bias: Bias, times: Int }
