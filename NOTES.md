@@ -15,6 +15,8 @@ None.
    today's than the closed days show.
 7. Only the mentor and I see my reviews, and only I can submit for me.
 8. A day's sale is of the house that I valued, and my review and my rank use the same value for it.
+9. If I make too much or too little of a feature by more than the allowance, an opposite mistake
+   never keeps that feature out of my review. Fair adjustments show no bias about it.
 
 ## Other rules
 - There is one town and one class per server, and morning is at midnight UTC for everyone.
@@ -41,7 +43,10 @@ None.
 - `overvalues_FEATURE` and `undervalues_FEATURE` mean making too much or too little of the
   differences in it, by more than a fifth and by more than 0.25% of the house's value. Adjusting
   where there's no difference overvalues it, and adjusting the wrong way undervalues it. The three
-  comparisons are judged together, by their weights, so opposite mistakes in a feature can cancel.
+  comparisons are judged together, by their weights.
+- If a review shows neither of those, it shows `inconsistent_FEATURE` in their place when the
+  comparisons that made too much of the feature come to more than that allowance, by weight, or
+  those that made too little do. It has no opposite. Reviews of past days show it too.
 - `adjusts_high` and `adjusts_low` mean poor adjustments of over 2% of the value, `stale_sales`
   drift of over 2%, and `eccentric_sales` luck in the comparisons of over 3%.
 - A bias keeps returning if a trainee's last ten reviews show it at least three more times than its

@@ -95,6 +95,9 @@ buyers stray how far is only tested.
   `buyer_luck_in_comparisons`, and the three parts add up to the error. Fair adjustments leave
   nothing in `poor_adjustments`, and show no bias about any feature. No choice of adjustments
   changes drift or luck.
+- A review has a bias about a feature just when the comparisons that made too much of it, or those
+  that made too little, come to more than NOTES.md's allowance. So opposite mistakes can't hide each
+  other. Whether it's called overvalued, undervalued or inconsistent is only tested.
 - A bias is called recurring, with its count, just when it outnumbers its opposite by three or more.
   Which biases are opposites, and picking the last ten reviews, are only tested.
 
@@ -133,8 +136,10 @@ house and date, and how fast tastes move. A change that breaks one saves nothing
 - That every route, including any that's added, answers outsiders alike in two towns whose tastes
   moved opposite ways overnight, and whether or not another trainee has submitted today.
 - Who can call which route, and that a mentor's name has to be free and is added only once.
-- That replies show a day, a sale and a valuation's own figures as they were saved.
+- That replies show a day, a sale and a valuation's own figures as they were saved, and name the
+  biases that were found.
 - That a trainee's valuations are deleted when they leave.
-- The thresholds for each bias, the order of recurring ones, and the mentor's counts for the class.
+- The thresholds for the biases that aren't about a feature, the order of recurring ones, and the
+  mentor's counts for the class.
 - How houses and buyers are drawn, closing at midnight, and paging through sales and valuations.
 - What survives races, crashes and disk faults.

@@ -1,8 +1,8 @@
 // The habits that a valuation shows, and which of them keep returning.
 import ./houses { Feature }
-import ./reviews { Evidence, is_fair }
+import ./reviews { Evidence, PastSale, is_fair }
 import ./tastes { worth }
-import ./valuations { Usd, Valuation }
+import ./valuations { Comparison, Usd, Valuation }
 
 // A new valuation pushes the oldest out, so a habit that's been dropped stops being reported.
 pub const recent_valuations = 10
@@ -11,7 +11,8 @@ const min_recurrences = 3
 pub type Bias =
   | overvalues(Feature)
   | undervalues(Feature)
-  | adjusts_high  // Taken together, the adjustments left the figure too high.
+  | inconsistent(Feature)  // Mistakes in both directions, which left neither of those.
+  | adjusts_high           // Taken together, the adjustments left the figure too high.
   | adjusts_low
   | stale_sales      // The market had moved a long way since the chosen sales.
   | eccentric_sales  // The chosen sales' buyers paid far from their values.
@@ -20,6 +21,7 @@ pub fn Bias.code(self) -> Text {
   match self {
     :overvalues(feature) => "overvalues_{feature.name}"
     :undervalues(feature) => "undervalues_{feature.name}"
+    :inconsistent(feature) => "inconsistent_{feature.name}"
     :adjusts_high => "adjusts_high"
     :adjusts_low => "adjusts_low"
     :stale_sales => "stale_sales"
@@ -33,7 +35,7 @@ fn Bias.opposite(self) -> Bias? {
     :undervalues(feature) => :overvalues(feature)
     :adjusts_high => :adjusts_low
     :adjusts_low => :adjusts_high
-    :stale_sales | :eccentric_sales => none
+    :inconsistent(_) | :stale_sales | :eccentric_sales => none
   }
 }
 
@@ -56,6 +58,11 @@ pub fn shown_by(valuation: Valuation, evidence: Evidence) -> List<Bias> {
 // To overvalue a feature is to make too much of a difference in it, whichever house is the better.
 // A fifth of the fair amount is let off, and so is anything up to 0.25% of the house's value.
 fn feature_bias(valuation: Valuation, evidence: Evidence, feature: Feature) -> Bias? {
+  claim (result is not none) == is_misjudged(valuation, evidence, feature)
+  claim if result is some(bias) {
+    every other: Feature { bias.is_about(other) == (other == feature) }
+  }
+
   // Neither drift nor luck can give a trainee a bias about a feature that they got right.
   claim if every i in 0..3 {
     valuation.comparisons[i].adjustments.amount(feature)
@@ -73,39 +80,56 @@ fn feature_bias(valuation: Valuation, evidence: Evidence, feature: Feature) -> B
 
   subject = evidence.subject
   fair = evidence.weigh(valuation, (_, past) => subject.fair_adjustment(past.house, feature).abs())
-  made = evidence.weigh(valuation, (comparison, past) => {
-    amount = comparison.adjustments.amount(feature)
-    direction = subject.fair_adjustment(past.house, feature).sign()
-    if direction == 0 { amount.abs() } else { amount * direction }
-  })
+  too_much = evidence.weigh(valuation, (it, past) => max(excess(it, past, subject, feature), 0))
+  too_little = evidence.weigh(valuation, (it, past) => max(-excess(it, past, subject, feature), 0))
+  prove cents_at_stake(valuation, evidence, feature).0 == fair.units
+  prove cents_at_stake(valuation, evidence, feature).1 == too_much.units
+  prove cents_at_stake(valuation, evidence, feature).2 == too_little.units
 
-  allowance = max(fair.units / 5, subject.value() / 4)
-  if made.units > fair.units + allowance { return :overvalues(feature) }
-  if made.units < fair.units - allowance { return :undervalues(feature) }
+  allowance = Usd.units(max(fair.units / 5, subject.value() / 4))
+  if too_much - too_little > allowance { return :overvalues(feature) }
+  if too_little - too_much > allowance { return :undervalues(feature) }
+  if too_much > allowance or too_little > allowance { return :inconsistent(feature) }
   none
 }
 
+// How many dollars too much one comparison made of a feature. It's negative for too little.
+fn excess(comparison: Comparison, past: PastSale, subject: PastSale, feature: Feature) -> Int {
+  made = comparison.adjustments.amount(feature)
+  fair = subject.fair_adjustment(past.house, feature)
+  if fair == 0 { return made.abs() }
+  if fair > 0 { made - fair } else { fair - made }
+}
+
 spec fn Bias.is_about(self, feature: Feature) -> Bool {
-  self == :overvalues(feature) or self == :undervalues(feature)
+  self == :overvalues(feature) or self == :undervalues(feature) or self == :inconsistent(feature)
 }
 
 // The comparisons that made too much of the feature come to more than the allowance, whatever the
-// others did, or those that made too little of it do. The totals are in cents.
+// others did, or those that made too little of it do.
 spec fn is_misjudged(valuation: Valuation, evidence: Evidence, feature: Feature) -> Bool {
+  (fair, too_much, too_little) = cents_at_stake(valuation, evidence, feature)
+  worst = max(too_much, too_little)
+  5 * worst > fair and 4 * worst > worth(evidence.subject.house, evidence.subject.tastes)
+}
+
+// By weight: what the differences were worth, how much too much was made of them, and how much too
+// little.
+spec fn cents_at_stake(
+  valuation: Valuation,
+  evidence: Evidence,
+  feature: Feature,
+) -> (Int, Int, Int) {
   (house, tastes) = (evidence.subject.house, evidence.subject.tastes)
   rows = [0, 1, 2].map(i => {
-    comparison = valuation.comparisons[i]
-    made = comparison.adjustments.amount(feature)
+    Comparison { weight, adjustments, .. } = valuation.comparisons[i]
+    made = adjustments.amount(feature)
     fair = tastes.rate(feature) * (house.level(feature) - evidence.compared[i].house.level(feature))
-    excess = if fair > 0 { made - fair } else if fair < 0 { fair - made } else { made.abs() }
-    (comparison.weight * fair.abs(), comparison.weight * excess)
+    over = if fair > 0 { made - fair } else if fair < 0 { fair - made } else { made.abs() }
+    (weight * fair.abs(), weight * max(over, 0), weight * max(-over, 0))
   })
 
-  fair = rows.sum(it => it.0)
-  too_much = rows.sum(it => max(it.1, 0))
-  too_little = rows.sum(it => max(-it.1, 0))
-  worst = max(too_much, too_little)
-  5 * worst > fair and 4 * worst > worth(house, tastes)
+  (rows.sum(it => it.0), rows.sum(it => it.1), rows.sum(it => it.2))
 }
 
 pub data Recurrence { bias: Bias, times: Int }

@@ -1,5 +1,4 @@
 import ./houses { House }
-import ./reviews { PastSale }
 import ./samples { adjusting_schools, schools_evidence, sample_house, sample_tastes, valuation_of }
 import ./tastes { Tastes }
 import ./valuations { Adjustments }
@@ -98,12 +97,19 @@ test "a bias keeps returning if it outnumbers its opposite by three" {
   expect recurring([habit, other, habit, habit, habit]) == [Recurrence { bias: habit, times: 4 }]
 }
 
+test "nothing offsets an inconsistent feature, and it offsets nothing" {
+  shown = List.filled(3, Bias.inconsistent(:quiet))
+    + List.filled(3, each(Bias.overvalues(:quiet), Bias.undervalues(:quiet)))
+  expect recurring(shown).map(it => it.times) == [3, 3]
+}
+
 // The mentor's counts go by these names.
 test "each bias has a name of its own" {
   all = Feature.all.map(it => Bias.overvalues(it))
     + Feature.all.map(it => Bias.undervalues(it))
+    + Feature.all.map(it => Bias.inconsistent(it))
     + [Bias.adjusts_high, :adjusts_low, :stale_sales, :eccentric_sales]
-  expect Set.of(all.map(bias => bias.code())).size == 12
+  expect Set.of(all.map(bias => bias.code())).size == 16
 }
 
 test "biases that are as common as each other are listed by name" {
