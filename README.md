@@ -142,4 +142,5 @@ house and date, and how fast tastes move. A change that breaks one saves nothing
 - The thresholds for the biases that aren't about a feature, the order of recurring ones, and the
   mentor's counts for the class.
 - How houses and buyers are drawn, closing at midnight, and paging through sales and valuations.
+- That data from an earlier build opens, with the same amounts, points and ranks.
 - What survives races, crashes and disk faults.

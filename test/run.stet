@@ -2,49 +2,18 @@
 // with the program's path in PROGRAM, a free port in PORT, and its address in URL.
 import exec
 import json { Json }
-import settings
 import unix
 import web
+import ./built { mentor_name, sign_in, start }
 
 const class_size = 20
 const largest_adjustment = 10_000_000
 const features: List<Text> = ["space", "condition", "quiet", "schools"]
-const mentor_name = "mentor"
-const password = "a long password"
 
 type Usd = Decimal(2)
 
-data Login is Json { name: Text, password: Text }
-data Joined is Json { token: Text }
 data Choice { sale: Int, weight: Int, adjustments: Map<Text, Int> }
 data Proposal is Json { figure: Usd, comparisons: List<Choice> }
-
-// Starts the server, and waits until it says that it's ready.
-fn start() -> exec.Child {
-  program = settings.program("PROGRAM") else panic("PROGRAM isn't set")
-  options = exec.Start {
-    output: :pipe,
-    error: :inherit,
-    settings: [
-      exec.EnvVar { name: "MENTOR_NAME", value: mentor_name },
-      exec.EnvVar { name: "MENTOR_PASSWORD", value: password },
-    ],
-    overrides: exec.any_environment(),
-  }
-
-  :started(server) = exec.start(program, options) else panic("the server didn't start")
-  if Exec.stream(server, :output)?.next() is none { panic("the server didn't start") }
-  server
-}
-
-// `path` is /join or /login.
-fn sign_in(path: Url, name: Str) -> web.Client {
-  url = settings.url("URL") else panic("URL isn't set")
-  var api = web.Client { site: web.site(url) }
-  token = api.post_json<Joined>(path, json.encode(Login { name, password })).token
-  api.auth = web.bearer_from_secret(copy token, url)
-  api
-}
 
 // Values the day's house from the three latest sales, making every adjustment `dollars`.
 fn submit(trainee: web.Client, day: Int, dollars: Int) {

@@ -1,0 +1,1 @@
+,=וײEMיַHWּ©&—ֿט”}l»ניwֵ”Ùד,«Z
