@@ -536,6 +536,40 @@ test "a refusal says what's wrong, and saves nothing" with scenarios {
   })
 }
 
+// Like `proposal`, but adjusts each of the three sales to that many dollars.
+fn proposal_at(client: TestClient, dollars: [Int; 3]) -> Proposal {
+  sales = client.get("/sales?limit=3")
+  var sent = proposal(client)
+  for i, adjusted_price in dollars {
+    sent.comparisons[i].adjustments.space = adjusted_price - sales.int_at("items.{i}.price")
+  }
+
+  sent.figure = Usd.units(50 * dollars[0] + 25 * dollars[1] + 25 * dollars[2])
+  sent
+}
+
+test "a comparison has to be worth something once it's adjusted" with scenarios {
+  with_server(() => {
+    (ann, mentor) = (sign_up("ann"), log_in("mentor"))
+    first = submit(ann, 31, proposal(ann))
+    worthless = proposal_at(ann, [400_000, 0, 400_000])
+    refused = submit(ann, 31, worthless)
+    expect refused.status() == 422 and refused.text_at("error") == "adjusted_price_too_low"
+    expect refused.text_at("message") == "Sale 179's adjusted price has to be above $0."
+    expect ann.get("/days/31/valuation").body == first.body
+
+    // Every other refusal comes first.
+    a_cent_off = Proposal { ..worthless, figure: worthless.figure + 0.01 }
+    expect submit(ann, 31, a_cent_off).text_at("error") == "does_not_add_up"
+    expect submit(ann, 30, worthless).text_at("error") == "day_closed"
+    expect submit(ann, 32, worthless).status() == 404
+    expect submit(mentor, 31, worthless).status() == 403
+
+    accepted = submit(ann, 31, proposal_at(ann, [400_000, 1, 400_000]))
+    expect accepted.status() == 200 and accepted.int_at("comparisons.1.adjusted_price") == 1
+  })
+}
+
 // Whatever fails, and in whatever order the requests run, an accepted valuation is kept and a
 // refused one isn't.
 test "trainees submit while the mentor closes the day" with scenarios {
