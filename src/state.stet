@@ -6,7 +6,7 @@ import random { Rng }
 import server/saved_state { Tx }
 import server/store
 import ./town { DayNumber, Town }
-import ./valuations { Figure, Proposal, Valuation }
+import ./valuations { Adjustments, Figure, Proposal, Valuation }
 
 pub data Trainee { name: Text }
 
@@ -81,6 +81,19 @@ pub State is saved_state.Stored {
     kept_the_past =
       tx.keeps_rule("a valuation rests on sales that were already completed", rests_on_the_past)
     proved require kept_the_past
+
+    // This can't be a claim on Valuation, since some that break it were saved before it was a rule.
+    has_prices_above_zero = valuations.all_changes(before.valuations, (_, _, changed) => {
+      valuation = changed else return true
+      valuation.comparisons.all(it => {
+        Adjustments { space, condition, quiet, schools } = it.adjustments
+        it.price + space + condition + quiet + schools > 0
+      })
+    })
+
+    kept_above_zero =
+      tx.keeps_rule("a new valuation's adjusted prices are above $0", has_prices_above_zero)
+    proved require kept_above_zero
 
     // Only the tests that break a rule on purpose skip this.
     if not tx.skips_proof {

@@ -3,6 +3,7 @@
 
 import ./samples { choice, noon, proposal_of, sample_town }
 import ./tastes { Tastes }
+import ./valuations { Usd }
 
 // This lets another module's test change the town's secrets.
 pub fn set_fashion(edit state: State, fashion: Tastes) {
@@ -80,6 +81,33 @@ test "a valuation rests on sales that were already completed" {
     proposal = proposal_of(state.town, [choice(1, 50), choice(2, 25), choice(181, 25)])
     state.valuations.put(("bo", 32), proposal.check(state.town, noon))
   })
+}
+
+// Like `valuation_in`, but with one of the sales adjusted to that many dollars.
+fn valuation_with_price(position: Int, dollars: Int) -> Valuation {
+  var comparisons = valuation_in(sample_town()).comparisons
+  comparisons[position].adjustments.quiet = dollars - comparisons[position].price
+  Valuation(Usd.units(comparisons.sum(it => it.weight * it.adjusted_price())), comparisons, noon)
+}
+
+test "a new valuation's adjusted prices are above $0" {
+  position = each(0..3)
+  expect may_save("bo", ("bo", 31), valuation_with_price(position, 1))
+  expect not may_save("bo", ("bo", 31), valuation_with_price(position, each(0, -1)))
+}
+
+test "a valuation that was saved before that rule can be replaced, or deleted on leaving" {
+  var before = sample_state()
+  before.valuations.put(("bo", 31), valuation_with_price(1, -1))
+  var after = copy before, tx = saved_state.fake_tx("bo", noon)
+  if each(false, true) {
+    _ = after.submit(tx, 31, plain_proposal(after.town))
+  } else {
+    after.remove_member(edit tx, "bo")
+  }
+
+  saved_state.run_rules(before, after, edit tx)
+  expect tx.broken_rule is none
 }
 
 test "a valuation is refused at the deadline, even if the day hasn't been closed yet" {
