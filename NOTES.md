@@ -17,6 +17,8 @@ None.
 8. A day's sale is of the house that I valued, and my review and my rank use the same value for it.
 9. If I make too much or too little of a feature by more than the allowance, an opposite mistake
    never keeps that feature out of my review. Fair adjustments show no bias about it.
+10. A valuation is accepted only if its three adjusted prices are above $0, and every other sound
+    one is accepted. One that was saved before this rule still opens, and is reviewed and ranked.
 
 ## Other rules
 - There is one town and one class per server, and morning is at midnight UTC for everyone.
@@ -40,6 +42,8 @@ None.
   wasn't played earns nothing.
 - An adjustment that's left out is 0. One may be up to $10 million either way, however little sense
   it makes, and a figure has to be above 0. Each weight is at least 1.
+- An adjusted price of $0 or less gets 422 `adjusted_price_too_low`, which names the first such sale
+  in the order sent. Every other refusal comes before it.
 - `overvalues_FEATURE` and `undervalues_FEATURE` mean making too much or too little of the
   differences in it, by more than a fifth and by more than 0.25% of the house's value. Adjusting
   where there's no difference overvalues it, and adjusting the wrong way undervalues it. The three

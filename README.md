@@ -25,7 +25,8 @@ square meters, and the other three features are graded from 1 to 5, where 5 is b
 
 Choose three sales. Add dollars to a price where today's house is better, and take them off where
 it's worse. The weights are whole percents that come to 100, and `FIGURE` has to be the weighted sum
-of the adjusted prices, to the cent. If it isn't, the refusal gives the sum.
+of the adjusted prices, to the cent. If it isn't, the refusal gives the sum. Each adjusted price has
+to be above $0.
 
     curl -X PUT 127.0.0.1:8080/days/31/valuation -H "Authorization: Bearer $TOKEN" --json '{
       "figure": '$FIGURE',
@@ -74,9 +75,10 @@ A list takes `limit`, up to 200, and `from`, which is the previous page's `next`
 
 **Saved data,** for every route and job:
 - Every saved valuation rests on three different sales that were completed before it was submitted,
-  at their real prices, and its adjusted prices add up exactly to its figure. Every valuation that
-  meets those rules, within NOTES.md's limits on amounts, is accepted from a trainee while its day
-  is open, and saved as it was sent.
+  at their real prices, and its adjusted prices add up exactly to its figure. A new one's adjusted
+  prices are all above $0, though an earlier build's may not be. Every valuation that meets those
+  rules, within NOTES.md's limits on amounts, is accepted from a trainee while its day is open, and
+  saved as it was sent. Which refusal any other gets is only tested.
 - Only a trainee can save their own valuation, and only while its day is open. After that, it stays
   as it is until they leave. Sales, closed days and each day's tastes never change.
 - A closed day's sale is of that day's house, and only today can be open. A sale is made as its day
@@ -129,7 +131,7 @@ A rank is one more than the number who did better, on every page and in the call
 ### Checked at run time
 
 The rules in `State.rules` are also checked at every write: who may save what and when, a sale's
-house and date, and how fast tastes move. A change that breaks one saves nothing.
+house and date, adjusted prices, and how fast tastes move. A change that breaks one saves nothing.
 
 ### Only tested
 

@@ -38,6 +38,18 @@ fn proposal(client: TestClient, dollars: Int = 0) -> Proposal {
   }
 }
 
+// Like `proposal`, but adjusts each of the three sales to that many dollars.
+fn proposal_at(client: TestClient, dollars: [Int; 3]) -> Proposal {
+  sales = client.get("/sales?limit=3")
+  var sent = proposal(client)
+  for i, adjusted_price in dollars {
+    sent.comparisons[i].adjustments.space = adjusted_price - sales.int_at("items.{i}.price")
+  }
+
+  sent.figure = Usd.units(50 * dollars[0] + 25 * dollars[1] + 25 * dollars[2])
+  sent
+}
+
 fn submit(client: TestClient, number: Int, sent: Proposal) -> Reply {
   client.put("/days/{number}/valuation", json.encode(sent))
 }
@@ -255,8 +267,8 @@ test "a review's luck is what each buyer paid over a value that anyone can look 
 
 // Submits a valuation for today whose figure is exactly this many dollars.
 fn state_figure(client: TestClient, dollars: Int) {
-  added = dollars - proposal(client).figure.to_int(:down)
-  expect submit(client, client.get("/today").int_at("day"), proposal(client, added)).status() == 200
+  sent = proposal_at(client, [dollars; 3])
+  expect submit(client, client.get("/today").int_at("day"), sent).status() == 200
 }
 
 fn close_today(mentor: TestClient) -> Reply {
@@ -534,18 +546,6 @@ test "a refusal says what's wrong, and saves nothing" with scenarios {
 
     expect ann.get("/valuations").int_at("items.size") == 0
   })
-}
-
-// Like `proposal`, but adjusts each of the three sales to that many dollars.
-fn proposal_at(client: TestClient, dollars: [Int; 3]) -> Proposal {
-  sales = client.get("/sales?limit=3")
-  var sent = proposal(client)
-  for i, adjusted_price in dollars {
-    sent.comparisons[i].adjustments.space = adjusted_price - sales.int_at("items.{i}.price")
-  }
-
-  sent.figure = Usd.units(50 * dollars[0] + 25 * dollars[1] + 25 * dollars[2])
-  sent
 }
 
 test "a comparison has to be worth something once it's adjusted" with scenarios {

@@ -59,7 +59,12 @@ pub type Valuation {
 
 pub Valuation is store.Row
 
-pub type Refusal = not_completed(SaleId) | repeated_sale | weights_come_to(Int) | adds_up_to(Usd)
+pub type Refusal =
+  | not_completed(SaleId)
+  | repeated_sale
+  | weights_come_to(Int)
+  | adds_up_to(Usd)
+  | adjusted_too_low(SaleId)
 
 pub fn Valuation.new(figure: Figure, comparisons: [Comparison; 3], now: Moment) -> Valuation
     fails Refusal {
@@ -87,7 +92,13 @@ pub fn Proposal.check(self, town: Town, now: Moment) -> Valuation fails Refusal 
   }
 
   [a, b, c] = @comparisons
-  Valuation(@figure, [a.look_up(town, now), b.look_up(town, now), c.look_up(town, now)], now)
+  comparisons = [a.look_up(town, now), b.look_up(town, now), c.look_up(town, now)]
+  valuation = Valuation(@figure, comparisons, now)
+  if comparisons.first_where(it => it.adjusted_price() <= 0) is some(worthless) {
+    fail Refusal.adjusted_too_low(worthless.sale)
+  }
+
+  valuation
 }
 
 fn Choice.look_up(self, town: Town, now: Moment) -> Comparison fails Refusal {
@@ -111,10 +122,15 @@ spec fn is_sound(proposal: Proposal, town: Town, now: Moment) -> Bool {
     and sale_c.sold_at <= now
     and a.weight + b.weight + c.weight == 100
     and proposal.figure.units
-      == cents_from(a, sale_a.price) + cents_from(b, sale_b.price) + cents_from(c, sale_c.price)
+      == a.weight * adjusted(a, sale_a.price)
+        + b.weight * adjusted(b, sale_b.price)
+        + c.weight * adjusted(c, sale_c.price)
+    and adjusted(a, sale_a.price) > 0
+    and adjusted(b, sale_b.price) > 0
+    and adjusted(c, sale_c.price) > 0
 }
 
-spec fn cents_from(choice: Choice, price: Int) -> Int {
+spec fn adjusted(choice: Choice, price: Int) -> Int {
   Adjustments { space, condition, quiet, schools } = choice.adjustments
-  choice.weight * (price + space + condition + quiet + schools)
+  price + space + condition + quiet + schools
 }

@@ -49,6 +49,45 @@ test "the weights have to come to 100" {
   expect proposal.check(town, noon) fails :weights_come_to(99)
 }
 
+// Adjusts the sale by all four features, to that many dollars.
+fn adjusted_to(town: Town, sale: SaleId, weight: Weight, dollars: Int) -> Choice {
+  price = town.sale(sale)?.price else panic("the test names a completed sale")
+  choice(sale, weight, Adjustments { space: dollars, condition: -price, quiet: 7, schools: -7 })
+}
+
+test "the first sale that's adjusted to $0 or less is named" {
+  town = sample_town()
+  (a, b, c, first) = each(
+    (0, 500, 500, 90),
+    (500, 0, 500, 7),
+    (500, 500, 0, 180),
+    (0, -1, 500, 90),
+    (500, -1, -500, 7),
+    (-9_600_000, 10_000_000, 0, 90),
+  )
+
+  proposal = proposal_of(town, [
+    adjusted_to(town, 90, 40, a),
+    adjusted_to(town, 7, 50, b),
+    adjusted_to(town, 180, 10, c),
+  ])
+  expect proposal.check(town, noon) fails :adjusted_too_low(named) and named == first
+}
+
+test "every other fault is reported before a worthless comparison" {
+  town = sample_town()
+  sent = proposal_of(town, [adjusted_to(town, 1, 50, 0), choice(2, 25), choice(3, 25)])
+  [a, b, _] = sent.comparisons
+  expect Proposal { ..sent, comparisons: [a, b, choice(181, 25)] }.check(
+    town, noon,
+  ) fails :not_completed(181)
+  expect Proposal { ..sent, comparisons: [a, b, b] }.check(town, noon) fails :repeated_sale
+  expect Proposal { ..sent, comparisons: [a, b, choice(3, 26)] }.check(
+    town, noon,
+  ) fails :weights_come_to(101)
+  expect Proposal { ..sent, figure: sent.figure + 0.01 }.check(town, noon) fails :adds_up_to(_)
+}
+
 // A trainee who names no feature may send an empty `adjustments`, or leave that out too.
 test "whatever is left out is 0, and the rest are read as they were sent" (
   named: List<(Feature, Adjustment)>,

@@ -37,6 +37,8 @@ fn explain(refusal: Refusal) -> error.Error {
     :repeated_sale => error.new(422, "Choose three different sales.", "repeated_sale")
     :weights_come_to(sum) => error.new(422, "The weights come to {sum}, not 100.", "wrong_weights")
     :adds_up_to(sum) => error.new(422, "The adjusted prices add up to {sum}.", "does_not_add_up")
+    :adjusted_too_low(id) =>
+      error.new(422, "Sale {id}'s adjusted price has to be above $0.", "adjusted_price_too_low")
   }
 }
 
