@@ -714,3 +714,33 @@ test "an old session needs the password to delete the account" with scenarios {
     expect ann.call("DELETE", "/me", `{"password":"ann password"}`).status() == 204
   })
 }
+
+fn add_mentor(name: Str) -> TestClient {
+  start(["MENTOR_NAME={name}", "MENTOR_PASSWORD={name} password"])
+  log_in(name)
+}
+
+test "the last mentor can't leave, but can hand the class over" with scenarios {
+  with_server(() => {
+    (ann, mentor) = (sign_up("ann"), log_in("mentor"))
+    refused = mentor.delete("/me")
+    expect refused.status() == 409 and refused.text_at("error") == "last_mentor"
+    expect close_today(mentor).status() == 200
+
+    deputy = add_mentor("deputy")
+    expect mentor.delete("/me").status() == 204
+    expect mentor.get("/me").status() == 401
+    expect deputy.delete("/me").text_at("error") == "last_mentor"
+    expect ann.delete("/me").status() == 204
+  })
+}
+
+test "a mentor's old session needs the password before it's told anything" with scenarios {
+  with_server(() => {
+    mentor = log_in("mentor")
+    wait(11m)
+    expect mentor.delete("/me").status() == 403
+    expect mentor.call("DELETE", "/me", `{"password":"wrong password"}`).status() == 403
+    expect mentor.call("DELETE", "/me", `{"password":"mentor password"}`).status() == 409
+  })
+}
