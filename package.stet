@@ -8,3 +8,5 @@ limits src/main.stet
   may edit ($DATA or data) including $MORE_DATA
   only src/reviews may use src/town.Town.past_tastes
   nobody may use saved_state.Tx.skip_proof
+  // This removes a member without running State.rules, which keeps the last mentor.
+  nobody may use members.delete_account

@@ -16,9 +16,7 @@ import ./routes/days
 import ./routes/mentor
 import ./routes/rankings
 import ./routes/submissions
-import ./state { database }
-
-const mentor_role = 1
+import ./state { database, mentor_role }
 
 fn add_routes(edit router: http.Router<Text>) {
   accounts.add_routes(edit router)

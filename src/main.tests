@@ -744,3 +744,29 @@ test "a mentor's old session needs the password before it's told anything" with 
     expect mentor.call("DELETE", "/me", `{"password":"mentor password"}`).status() == 409
   })
 }
+
+test "when everyone leaves at once, just one mentor is kept" with scenarios {
+  with_server(() => {
+    var mentors = List.filled(1, log_in("mentor"))
+    for i in 1..each(1, 2, 3) { mentors.push(add_mentor("deputy{i}")) }
+    everyone = mentors + [sign_up("ann")]
+    statuses = simulate(
+      only: [],
+      () => tasks.map_index(everyone.size, i => everyone[i].delete("/me").status()),
+    )
+
+    expect statuses.last() == 204
+    expect statuses.sorted() == List.filled(mentors.size, 204) + [409]
+    for i, mentor in mentors {
+      expect mentor.get("/mentor/biases").status() == if statuses[i] == 409 { 200 } else { 401 }
+    }
+  })
+}
+
+test "whatever fails as two mentors leave, one is kept" with scenarios {
+  with_server(() => {
+    mentors = [log_in("mentor"), add_mentor("deputy")]
+    _ = simulate(() => tasks.map_index(2, i => mentors[i].delete("/me")))
+    expect mentors.any(mentor => mentor.get("/mentor/biases").status() == 200)
+  })
+}

@@ -3,10 +3,13 @@ part access
 
 import error
 import random { Rng }
+import server/members { Members }
 import server/saved_state { Tx }
 import server/store
 import ./town { DayNumber, Town }
 import ./valuations { Adjustments, Figure, Proposal, Valuation }
+
+pub const mentor_role = 1
 
 pub data Trainee { name: Text }
 
@@ -95,12 +98,20 @@ pub State is saved_state.Stored {
       tx.keeps_rule("a new valuation's adjusted prices are above $0", has_prices_above_zero)
     proved require kept_above_zero
 
+    // A class that has no mentor yet can still be played, so this is about a mentor's own changes.
+    tx.guard_rule(
+      "a mentor never leaves the class without one",
+      tx.role < mentor_role or has_mentor(tx.members),
+    )
+
     // Only the tests that break a rule on purpose skip this.
     if not tx.skips_proof {
       proved require if before.town.is_valid() { town.is_valid() }
     }
   }
 }
+
+pub fn has_mentor(class: Members) -> Bool { class.list().items.any(it => it.role >= mentor_role) }
 
 // ## The town
 

@@ -110,6 +110,14 @@ test "a valuation that was saved before that rule can be replaced, or deleted on
   expect tx.broken_rule is none
 }
 
+// A fake change has no members at all, as if the last mentor had just gone.
+test "a mentor never leaves the class without one" {
+  role = each(0, mentor_role)
+  var tx = saved_state.fake_tx("ann", noon, role)
+  saved_state.run_rules(sample_state(), sample_state(), edit tx)
+  expect (tx.broken_rule is none) == (role == 0)
+}
+
 test "a valuation is refused at the deadline, even if the day hasn't been closed yet" {
   var state = sample_state()
   proposal = plain_proposal(state.town)
