@@ -19,6 +19,7 @@ None.
    never keeps that feature out of my review. Fair adjustments show no bias about it.
 10. A valuation is accepted only if its three adjusted prices are above $0, and every other sound
     one is accepted. One that was saved before this rule still opens, and is reviewed and ranked.
+11. A class that has a mentor keeps one, even if two try to leave at once.
 
 ## Other rules
 - There is one town and one class per server, and morning is at midnight UTC for everyone.
@@ -37,6 +38,8 @@ None.
   The open day keeps its deadline, however far off that is, unless the mentor closes it.
 - The mentor can't play, and sees a valuation only once its day has closed.
 - A mentor's name has to be one that no member has, and the settings add it only once.
+- The last mentor's `DELETE /me` gets 409 `last_mentor`, and changes nothing. If the session is old
+  enough to need the password, a missing or wrong one is refused first.
 - Everyone sees each player's name, points and miss for a closed day. Nobody is sent the tastes.
 - Equal scores share a rank, and are listed by name, with capitals before small letters. A day that
   wasn't played earns nothing.

@@ -14,6 +14,16 @@ mentor sees which biases keep returning. Meanwhile, the town's hidden tastes slo
 It listens on http://127.0.0.1:8080 (`HOST`, `PORT`) and saves in data/ (`DATA`). A new town has
 thirty days of sales behind it, so play starts on day 31.
 
+### Handing a class over
+
+The last mentor can't leave: `DELETE /me` gets 409 `last_mentor`. So add the next one first.
+
+1. Restart the server on the same data, with the new mentor's `MENTOR_NAME` and `MENTOR_PASSWORD`.
+   The name can't be a member's, or one that has been in `MENTOR_NAME` before.
+2. Have the new mentor log in, and check that `GET /me` says `"role": "mentor"`.
+3. The old mentor sends `DELETE /me`, with `{"password": "…"}` if they logged in over ten minutes
+   ago. Until then, the class has both.
+
 ## Playing a day
 
 Join, and use the token in the reply to see today's house and the record of sales. Space is in
@@ -133,6 +143,9 @@ A rank is one more than the number who did better, on every page and in the call
 The rules in `State.rules` are also checked at every write: who may save what and when, a sale's
 house and date, adjusted prices, and how fast tastes move. A change that breaks one saves nothing.
 
+That a mentor never leaves the class without one is checked there too, and isn't proved. The
+library's own way to delete an account skips those rules, so package.stet forbids it.
+
 ### Only tested
 
 - That every route, including any that's added, answers outsiders alike in two towns whose tastes
@@ -140,7 +153,8 @@ house and date, adjusted prices, and how fast tastes move. A change that breaks 
 - Who can call which route, and that a mentor's name has to be free and is added only once.
 - That replies show a day, a sale and a valuation's own figures as they were saved, and name the
   biases that were found.
-- That a trainee's valuations are deleted when they leave.
+- That a trainee's valuations are deleted when they leave, and that everyone but the last mentor can
+  leave, even all at once.
 - The thresholds for the biases that aren't about a feature, the order of recurring ones, and the
   mentor's counts for the class.
 - How houses and buyers are drawn, closing at midnight, and paging through sales and valuations.

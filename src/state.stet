@@ -3,7 +3,6 @@ part access
 
 import error
 import random { Rng }
-import server/members { Members }
 import server/saved_state { Tx }
 import server/store
 import ./town { DayNumber, Town }
@@ -98,11 +97,7 @@ pub State is saved_state.Stored {
       tx.keeps_rule("a new valuation's adjusted prices are above $0", has_prices_above_zero)
     proved require kept_above_zero
 
-    // A class that has no mentor yet can still be played, so this is about a mentor's own changes.
-    tx.guard_rule(
-      "a mentor never leaves the class without one",
-      tx.role < mentor_role or has_mentor(tx.members),
-    )
+    tx.guard_rule("a mentor never leaves the class without one", not leaves_no_mentor(tx))
 
     // Only the tests that break a rule on purpose skip this.
     if not tx.skips_proof {
@@ -111,7 +106,15 @@ pub State is saved_state.Stored {
   }
 }
 
-pub fn has_mentor(class: Members) -> Bool { class.list().items.any(it => it.role >= mentor_role) }
+// Whether a mentor is making this change, and the class would have none after it. Anyone else's
+// change is let off, since a class can be played before it has a mentor.
+pub fn leaves_no_mentor(tx: Tx) -> Bool {
+  if tx.role < mentor_role { return false }
+
+  // This saves reading the whole class, unless the mentor has gone.
+  if tx.members.get(tx.user_id) is some(caller) and caller.role >= mentor_role { return false }
+  tx.members.list().items.all(member => member.role < mentor_role)
+}
 
 // ## The town
 

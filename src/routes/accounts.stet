@@ -6,7 +6,7 @@ import server/http { Anyone, MaybeStaff, NoLimit, Request, Response, SignedIn }
 import server/members
 import server/saved_state { Draft }
 import server/verbs { Verbs }
-import /src/state { database, State }
+import /src/state { database, leaves_no_mentor, State }
 
 pub fn add_routes(edit router: http.Router<Text>) {
   router.read("GET /me", show_profile)
@@ -51,5 +51,16 @@ fn log_out(caller: SignedIn<Text>, request: Request) -> Response {
 // Ten minutes after logging in, a member has to send their password to do this.
 fn leave(caller: SignedIn<Text>, request: Request) -> Response {
   password = account.password_if_sent(request)
-  members.delete_account(request, caller, password, database, password_grace: 600s)
+  members.confirm_caller(request, caller, password, database, grace: 600s)
+  database.write(request, caller, (_, tx) => {
+    tx.allow_when_full()
+    members.remove_account(edit tx, caller.id, members.as_self(), database)
+
+    // Asking in the same change means that two mentors can't each count on the other to stay.
+    if leaves_no_mentor(tx) {
+      fail error.conflict("Add another mentor before you leave.", code: "last_mentor")
+    }
+
+    http.empty(204)
+  })
 }
