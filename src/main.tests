@@ -136,6 +136,27 @@ fn login_status(name: Str, password: Str) -> Int {
     .status()
 }
 
+test "logging in sends what joining does, with the role as a word" with scenarios {
+  with_server(() => {
+    joined = anonymous().post("/join", "name=ann&password=ann+password", :form)
+    (name, role) = each(("ann", "trainee"), ("mentor", "mentor"))
+    logged_in = anonymous().post("/login", "name={name}&password={name}+password", :form)
+    expect logged_in.status() == 200 and logged_in.json_at("role") == json.quote(role)
+
+    profile = as_user(name).with_login(logged_in).get("/me")
+    expect profile.text_at("name") == name and profile.text_at("role") == role
+    replies: List<Reply> = if name == "ann" { [logged_in, joined] } else { [logged_in] }
+    for reply in replies {
+      var fields = json.decode<Map<Text, Text>>(reply.body)
+      expect fields.swap_remove("token") is not none
+      expect fields.size == 3 and fields == json.decode<Map<Text, Text>>(profile.body)
+    }
+
+    refused = anonymous().post("/login", "name={name}&password=wrong+password", :form)
+    expect refused.status() == 401 and refused.text_at("error") == "bad_password"
+  })
+}
+
 test "a trainee isn't made a mentor by having the name in the settings" with scenarios {
   with_server(() => {
     ann = sign_up("ann")
