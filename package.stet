@@ -10,3 +10,5 @@ limits src/main.stet
   nobody may use saved_state.Tx.skip_proof
   // This removes a member without running State.rules, which keeps the last mentor.
   nobody may use members.delete_account
+  // These send the library's own record of a member, whose role is a number. Send a Profile.
+  nobody may use members.log_in_by_name, members.sign_up_by_name, members.Member.to_response
