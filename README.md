@@ -76,6 +76,9 @@ less one for each 0.01% that it missed by, down to 0.
 | `GET /mentor/biases`, `GET /mentor/trainees` | Mentor: recurring biases, for the class and for each trainee |
 | `GET /mentor/trainees/:id/valuations` | Mentor: a trainee's reviews |
 
+Joining and logging in both send `id`, `name`, `role` and `token`, and `GET /me` sends the first
+three. A `role` is `"trainee"` or `"mentor"`.
+
 A list takes `limit`, up to 200, and `from`, which is the previous page's `next`. A ranking takes
 `limit` and `skip`.
 
@@ -150,7 +153,8 @@ library's own way to delete an account skips those rules, so package.stet forbid
 
 - That every route, including any that's added, answers outsiders alike in two towns whose tastes
   moved opposite ways overnight, and whether or not another trainee has submitted today.
-- Who can call which route, and that a mentor's name has to be free and is added only once.
+- What the account routes send, who can call which route, and that a mentor's name has to be
+  free and is added only once.
 - That replies show a day, a sale and a valuation's own figures as they were saved, and name the
   biases that were found.
 - That a trainee's valuations are deleted when they leave, and that everyone but the last mentor can

@@ -2,11 +2,11 @@
 import error
 import json { Json }
 import server/account
-import server/http { Anyone, MaybeStaff, NoLimit, Request, Response, SignedIn }
+import server/http { Anyone, NoLimit, Request, Response, SignedIn }
 import server/members
 import server/saved_state { Draft }
 import server/verbs { Verbs }
-import /src/state { database, leaves_no_mentor, State }
+import /src/state { database, leaves_no_mentor, mentor_role, State }
 
 pub fn add_routes(edit router: http.Router<Text>) {
   router.read("GET /me", show_profile)
@@ -25,10 +25,13 @@ pub fn add_routes(edit router: http.Router<Text>) {
 type Role = trainee | mentor
 data Profile is Json { id: Text, name: Text, role: Role }
 
-fn show_profile(caller: MaybeStaff<Text>) -> Profile {
-  member = error.found(database.members().get(caller.caller.id))
-  role: Role = if caller.staff is none { :trainee } else { :mentor }
+fn Profile.new(member: members.Member) -> Profile {
+  role: Role = if member.role < mentor_role { :trainee } else { :mentor }
   Profile { id: member.id, name: member.name, role }
+}
+
+fn show_profile(caller: SignedIn<Text>) -> Profile {
+  Profile(error.found(database.members().get(caller.id)))
 }
 
 // Everyone who joins is a trainee. server/members limits the rate of this route and the next.
@@ -36,12 +39,13 @@ fn join(_: Anyone<NoLimit>, request: Request) -> Response {
   login = members.login_in(request, "name")
   members.sign_up_and_log_in(request, login, database, (Draft { state, tx }, member) => {
     state.enroll(tx, member.name)
-    http.json_of(201, Profile { id: member.id, name: member.name, role: :trainee })
+    http.json_of(201, Profile(member.to_member()))
   })
 }
 
 fn log_in(_: Anyone<NoLimit>, request: Request) -> Response {
-  members.log_in_by_name(request, database)
+  login = members.login_in(request, "name")
+  members.log_in(request, login, database, (_, member) => http.json_of(200, Profile(member)))
 }
 
 fn log_out(caller: SignedIn<Text>, request: Request) -> Response {
