@@ -19,7 +19,7 @@ thirty days of sales behind it, so play starts on day 31.
 The last mentor can't leave: `DELETE /me` gets 409 `last_mentor`. So add the next one first.
 
 1. Restart the server on the same data, with the new mentor's `MENTOR_NAME` and `MENTOR_PASSWORD`.
-   The name can't be a member's, or one that has been in `MENTOR_NAME` before.
+   Choose a name that no member has, and that no mentor has had before.
 2. Have the new mentor log in, and check that `GET /me` says `"role": "mentor"`.
 3. The old mentor sends `DELETE /me`, with `{"password": "…"}` if they logged in over ten minutes
    ago. Until then, the class has both.
@@ -60,6 +60,9 @@ if it pushed the figure above the price:
 | `poor_adjustments` | How far the adjustments were from what the differences were worth that day |
 | `market_drift` | How far the comparisons' own values had moved since they sold |
 | `buyer_luck` | How far all four buyers strayed from underlying values. `buyer_luck_in_comparisons` is the three earlier buyers' share |
+
+Its `biases` name the habits that it shows, such as `overvalues_space`, or `inconsistent_schools`
+for mistakes in both directions. NOTES.md defines them.
 
 A day's ranking goes by distance from the house's underlying value. A figure earns 1,000 points,
 less one for each 0.01% that it missed by, down to 0.
