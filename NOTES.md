@@ -20,14 +20,22 @@ None.
 10. A valuation is accepted only if its three adjusted prices are above $0, and every other sound
     one is accepted. One that was saved before this rule still opens, and is reviewed and ranked.
 11. A class that has a mentor keeps one, even if two try to leave at once.
+12. My market adjustment takes away only drift that was really there in that comparison. The rest of
+    it is a poor adjustment, and is never excused as drift or luck. It never changes a bias about a
+    feature.
+13. Each line of my review has three parts that add up to its adjusted price less the house's
+    underlying value. By weight, the lines give exactly the review's totals.
 
 ## Other rules
 - There is one town and one class per server, and morning is at midnight UTC for everyone.
 - Anyone who can reach the server may join. Nothing stops one person from having two accounts, and
   so two tries at a day. A trainee who leaves drops out of past rankings too.
 - The trainee weights the three adjusted prices in whole percents, so nothing is rounded.
-- A trainee adjusts only for space, condition, quiet and schools, and not for the date of a sale. So
-  market drift is the cost of choosing old sales, and can't be mixed up with a bad adjustment.
+- A comparison's fair market adjustment is its own house's underlying value on the valuation's day,
+  less that on the day it sold. Both take the house as it was at that sale.
+- The part of a comparison's `market` that lies between 0 and that amount corrects drift. The rest
+  is its excess, which is a poor adjustment, with its sign. Each comparison is judged by itself.
+- A valuation that was saved before there was a `market` has one of 0.
 - SPEC.md's "one eccentric buyer" is the buyer of the day's house. Past prices are what buyers
   really paid, and choosing sound comparisons is the trainee's job, so an odd one does cost points.
 - A closed day's underlying value and reviews are prompt and exact. Working out past tastes from
@@ -40,7 +48,8 @@ None.
 - A mentor's name has to be one that no member has, and the settings add it only once.
 - The last mentor's `DELETE /me` gets 409 `last_mentor`, and changes nothing. If the session is old
   enough to need the password, a missing or wrong one is refused first.
-- Everyone sees each player's name, points and miss for a closed day. Nobody is sent the tastes.
+- Everyone sees each player's name, points and miss for a closed day. Nobody is sent the tastes,
+  or the fair amounts for the four features.
 - Equal scores share a rank, and are listed by name, with capitals before small letters. A day that
   wasn't played earns nothing.
 - An adjustment that's left out is 0. One may be up to $10 million either way, however little sense
@@ -54,8 +63,11 @@ None.
 - If a review shows neither of those, it shows `inconsistent_FEATURE` in their place when the
   comparisons that made too much of the feature come to more than that allowance, by weight, or
   those that made too little do. It has no opposite. Reviews of past days show it too.
+- `misjudges_market` means that the three excesses come to more than a fifth of the three fair
+  market adjustments, and to more than 1% of the house's value. Both totals are by weight, and
+  ignore signs. It has no opposite, and is listed after the biases about features, before the rest.
 - `adjusts_high` and `adjusts_low` mean poor adjustments of over 2% of the value, `stale_sales`
-  drift of over 2%, and `eccentric_sales` luck in the comparisons of over 3%.
+  uncorrected drift of over 2%, and `eccentric_sales` luck in the comparisons of over 3%.
 - A bias keeps returning if a trainee's last ten reviews show it at least three more times than its
   opposite.
 - Most buyers pay within 4% of the underlying value, and one in twelve is 8% to 20% off. Prices are
