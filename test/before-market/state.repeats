@@ -1,0 +1,1 @@
+wþñ9’œ‚NbFPm`&K”âÜÍÆAŒØ·Œ¼]ƒTH>½
