@@ -72,6 +72,7 @@ less one for each 0.01% that it missed by, down to 0.
 | `POST /join`, `POST /login`, `POST /logout`, `GET /me`, `DELETE /me` | Accounts. Every route below needs one |
 | `GET /today`, `GET /days/:day` | A day's house, and once it has sold, its price and underlying value |
 | `GET /sales` | Completed sales, newest first |
+| `GET /market` | Each closed day's `standard_value`, newest first: the underlying value of a house of 120 square meters graded 3, 3, 3 |
 | `PUT /days/:day/valuation` | Submit or replace today's valuation |
 | `GET /days/:day/valuation`, `GET /valuations` | Your own valuations and reviews |
 | `GET /days/:day/ranking`, `GET /ranking` | One day's ranking, and points over the last thirty |
@@ -127,7 +128,7 @@ A rank is one more than the number who did better, on every page and in the call
 **Secrets:**
 - No reply or refusal tells more than the closed days do about today's tastes, today's underlying
   value or where tastes are heading. That's proved in src/privacy.stet, for submitting a valuation
-  and for each of the ten GET routes that read the game's data.
+  and for each of the eleven GET routes that read the game's data.
 - Looking up an underlying value, a review or a figure for the rankings gives nothing until the day
   has closed. Looking up a trainee's own valuations gives nobody else's, and the mentor's lookup
   gives none that's still open.

@@ -92,6 +92,29 @@ test "sales are listed in pages, newest first" with scenarios {
   })
 }
 
+fn market_in(page: Reply) -> List<days.MarketReply> {
+  json.decode_strict<List<days.MarketReply>>(page.json_at("items"))
+}
+
+test "the market lists every closed day in pages, newest first" with scenarios {
+  with_server(() => {
+    (ann, mentor) = (sign_up("ann"), log_in("mentor"))
+    first = ann.get("/market?limit=20")
+    second_path = "/market?limit=20&from={first.text_at("next")}"
+    second = ann.get(second_path)
+    expect market_in(first).map(it => it.day) == List.filled_by(20, i => 30 - i)
+    expect market_in(second).map(it => it.day) == List.filled_by(10, i => 10 - i)
+    expect second.json_at("next") == "null"
+    expect anonymous().get("/market").status() == 401
+    expect ann.get("/market?limit={each(0, 201)}").status() == 400
+
+    _ = close_today(mentor)
+    after = market_in(mentor.get("/market"))
+    expect after[0].day == 31 and after[1..] == market_in(first) + market_in(second)
+    expect ann.get(second_path).body == second.body
+  })
+}
+
 test "the house sells at midnight, and the next morning has a new one" with scenarios {
   with_server(() => {
     ann = sign_up("ann")
@@ -677,7 +700,7 @@ test "nobody can tell whether tastes rose or fell last night, not even the mento
     expect submit(bo, 32, Proposal { ..proposal(bo), figure: Usd(guess) }).status() == 422
     worlds.also_get([
       "/days/32", "/days/32/valuation", "/days/32/ranking", "/days/31/valuation",
-      "/days/31/ranking", "/sales?limit=200",
+      "/days/31/ranking", "/sales?limit=200", "/market?limit=200",
     ])
   })
 }
@@ -713,6 +736,7 @@ test "each route keeps customers apart" with scenarios {
     :shared_reply("GET /ranking"),
     :shared_reply("GET /today"),
     :shared_reply("GET /sales"),
+    :shared_reply("GET /market"),
   ])
 }
 

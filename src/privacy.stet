@@ -41,6 +41,14 @@ pub fn sales(one: State, other: State, wanted: Wanted) -> Holds fails nothing {
   agree(one, other, it => days.sales_page(it.town, wanted))
 }
 
+// GET /market
+pub fn market(one: State, other: State, wanted: Wanted) -> Holds fails nothing {
+  proved require one.differs_only_in_secrets(other)
+  claim result
+
+  agree(one, other, it => days.market_page(it.town, wanted))
+}
+
 // GET /days/:day/valuation
 pub fn own_valuation(one: State, other: State, caller: SignedIn<Text>, day: DayNumber) -> Holds
     fails nothing {

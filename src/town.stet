@@ -8,6 +8,7 @@ import ./tastes { Tastes, Value, is_within_a_percent, worth }
 
 const days_of_history = 30
 const other_sales_per_day = 5
+const standard_house = House { address: "", space: 120, condition: 3, quiet: 3, schools: 3 }
 
 // Sales and days are each numbered from 1, in order.
 pub type SaleId = Int
@@ -60,6 +61,17 @@ pub fn Town.latest_sales(self) -> store.Iter<SaleId, Sale> {
   @sales.all().reversed()
 }
 
+// Every day before today, newest first.
+pub fn Town.closed_days(self) -> store.Iter<DayNumber, Day> {
+  from self
+  claim not result.has_started
+  claim every number: DayNumber {
+    result.rows_left().get(number) == if number < @today() { @days.row(number) } else { none }
+  }
+
+  @days.all().before(@today()).reversed()
+}
+
 // The underlying value of a day's house, once it has sold.
 pub fn Town.revealed_value(self, number: DayNumber) -> Value? {
   claim (result is not none) == (@days.row(number) is some(day) and day.sale is not none)
@@ -71,6 +83,17 @@ pub fn Town.revealed_value(self, number: DayNumber) -> Value? {
 
   day = try @days.get(number)
   (try @past_tastes(number)).value_of(day.house)
+}
+
+// What one unchanging house was worth on a day that has closed, which shows how the market moves.
+pub fn Town.standard_value(self, number: DayNumber) -> Value? {
+  claim (result is not none) == (@days.row(number) is some(day) and day.sale is not none)
+  claim if result is some(value) {
+    @tastes.row(number) is some(then)
+      and value == then.land + 120 * then.space + 3 * (then.condition + then.quiet + then.schools)
+  }
+
+  (try @past_tastes(number)).value_of(standard_house)
 }
 
 // The tastes of a day that has closed. They're for working out reviews, and are never sent.

@@ -36,6 +36,15 @@ test "closing a day sells its house and reveals its value" {
   expect town.revealed_value(31) == town.tastes_on(31).value_of(house)
 }
 
+test "a closed day's standard value is that of 120 square meters graded 3, 3, 3" {
+  var town = sample_town()
+  tastes = Tastes { land: 85_000, space: 1_500, condition: 15_000, quiet: 10_000, schools: 20_000 }
+  town.tastes.put(30, tastes)
+  town.tastes.put(1, Tastes { ..tastes, schools: 15_000 })
+  expect town.standard_value(30) == 400_000 and town.standard_value(1) == 385_000
+  expect town.standard_value(each(0, 31, 32)) is none
+}
+
 test "over a year, tastes change a lot, but only by a little each day" {
   var town = sample_town(each(0..3)), rng = random.new(7)
   for days in 1..=365 { town.close_today(edit rng, noon + 24h * days) }

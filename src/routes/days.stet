@@ -1,5 +1,5 @@
-// The town as every member sees it: each day's house, and the record of sales. A day closes at
-// midnight, or sooner if the mentor says so.
+// The town as every member sees it: each day's house, the record of sales, and how the market has
+// moved. A day closes at midnight, or sooner if the mentor says so.
 import error
 import json { Json }
 import server/http { Request, Response, SignedIn, Staff }
@@ -14,6 +14,7 @@ pub fn add_routes(edit router: http.Router<Text>) {
   router.read("GET /today", show_today)
   router.read("GET /days/:day", show_day)
   router.read("GET /sales", list_sales)
+  router.read("GET /market", list_market)
   router.write("POST /days/:day/close", close_early)
   router.background(() => {
     jobs.when_due(
@@ -56,12 +57,32 @@ pub fn sales_page(town: Town, wanted: Wanted) -> Page<SaleReply> {
   Page(town.latest_sales().page(wanted.from, wanted.limit, (id, sale) => sale_reply(id, sale)))
 }
 
+pub data MarketReply is Json { day: DayNumber, standard_value: Int }
+
+pub fn market_page(town: Town, wanted: Wanted) -> Page<MarketReply> {
+  claim every it in result.items {
+    town.is_closed(it.day) and town.standard_value(it.day) == it.standard_value
+  }
+
+  // privacy.stet can follow a list's `map`, but not a read of the town inside `page`.
+  page = town.closed_days().page(wanted.from, wanted.limit, (number, _) => number)
+  Page { items: page.items.map(day => market_reply(town, day)), next: page.next }
+}
+
+fn market_reply(town: Town, day: DayNumber) -> MarketReply {
+  MarketReply { day, standard_value: town.standard_value(day) else panic("only today is open") }
+}
+
 fn show_today(_: SignedIn<Text>) -> DayReply { today_reply(database.state().town) }
 
 fn show_day(_: SignedIn<Text>, day: DayNumber) -> DayReply { day_reply(database.state().town, day) }
 
 fn list_sales(_: SignedIn<Text>, request: Request, wanted: Wanted) -> Page<SaleReply> {
   database.read(request, state => sales_page(state.town, wanted))
+}
+
+fn list_market(_: SignedIn<Text>, request: Request, wanted: Wanted) -> Page<MarketReply> {
+  database.read(request, state => market_page(state.town, wanted))
 }
 
 fn close_early(mentor: Staff<Text>, request: Request, day: DayNumber) -> Response {
