@@ -61,6 +61,11 @@ if it pushed the figure above the price:
 | `market_drift` | How far the comparisons' own values had moved since they sold |
 | `buyer_luck` | How far all four buyers strayed from underlying values. `buyer_luck_in_comparisons` is the three earlier buyers' share |
 
+Its `comparisons` show which sale let you down. There's a line for each, in the order sent, with the
+`sale` and that comparison's own three parts, in whole dollars before weighting. They add up to its
+adjusted price less the underlying value, and its luck is its own buyer's alone. A line's
+`fair_market` is how much that sale's house had gained since it sold.
+
 Its `biases` name the habits that it shows, such as `overvalues_space`, or `inconsistent_schools`
 for mistakes in both directions. NOTES.md defines them.
 

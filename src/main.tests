@@ -852,6 +852,30 @@ test "a closed day from before market adjustments keeps its review and its ranki
   })
 }
 
+test "a review from before market adjustments gains lines that give its totals" with scenarios {
+  with_data_before_market(ann => {
+    closed = ann.get("/days/31/valuation")
+    lines = json.decode_strict<List<Map<Text, Int>>>(closed.json_at("review.comparisons"))
+    for i, (sale, number) in [(7, 2), (55, 10), (121, 21)] {
+      past = ann.get("/days/{number}")
+      luck = past.int_at("sale.price") - past.int_at("underlying_value")
+      expect lines[i].keys()
+        == ["sale", "fair_market", "poor_adjustments", "market_drift", "buyer_luck"]
+      [id, fair_market, poor_adjustments, drift, buyer_luck] =
+        lines[i].values() else panic("there are five")
+      expect id == sale and drift == -fair_market and buyer_luck == luck
+      expect poor_adjustments + drift + luck
+        == closed.int_at("comparisons.{i}.adjusted_price") - 438_473
+    }
+
+    cents = ["poor_adjustments", "market_drift", "buyer_luck"].map(part => {
+      [0, 1, 2].sum(i => [50, 30, 20][i] * closed.int_at("review.comparisons.{i}.{part}"))
+    })
+
+    expect lines.size == 3 and cents == [714_240, 4_994_950, 442_510]
+  })
+}
+
 test "an open day's valuation from before market adjustments can be replaced" with scenarios {
   with_data_before_market(ann => {
     open = ann.get("/days/32/valuation")

@@ -58,6 +58,36 @@ pub fn PastSale.fair_adjustment(self, other: House, feature: Feature) -> Int {
   @tastes.rate(feature) * (@house.level(feature) - other.level(feature))
 }
 
+// The right adjustment for the market: how much the other house has gained since it sold.
+pub fn PastSale.fair_market(self, past: PastSale) -> Int {
+  @tastes.value_of(past.house) - past.value()
+}
+
+// One comparison's part in an error, in dollars and before weighting. It's sent as it is.
+pub data Line {
+  sale: SaleId,
+  fair_market: Int,
+  poor_adjustments: Int,
+  market_drift: Int,
+  buyer_luck: Int,
+}
+
+pub fn Line.new(comparison: Comparison, past: PastSale, subject: PastSale) -> Line {
+  claim is_line_of(result, comparison, past, subject)
+  claim result.poor_adjustments + result.market_drift + result.buyer_luck
+    == comparison.adjusted_price() - worth(subject.house, subject.tastes)
+
+  fair_market = subject.fair_market(past)
+  fair_for_features = subject.value() - subject.tastes.value_of(past.house)
+  Line {
+    sale: comparison.sale,
+    fair_market,
+    poor_adjustments: comparison.adjustments.total() - fair_for_features,
+    market_drift: -fair_market,
+    buyer_luck: comparison.price - past.value(),
+  }
+}
+
 // The parts of an error. One is positive if it put the figure above the price.
 pub data Breakdown {
   // How far the adjustments were from what the differences were worth.
@@ -101,13 +131,10 @@ pub fn Evidence.split_error(self, valuation: Valuation) -> Breakdown {
   prove valuation.figure.units
     == a.weight * a.adjusted_price() + b.weight * b.adjusted_price() + c.weight * c.adjusted_price()
 
-  today = @subject.tastes
   Breakdown {
-    poor_adjustments: @weigh(valuation, (comparison, past) => {
-      comparison.adjustments.total() - (@subject.value() - today.value_of(past.house))
-    }),
-    market_drift: @weigh(valuation, (_, past) => past.value() - today.value_of(past.house)),
-    luck_in_comparisons: @weigh(valuation, (comparison, past) => comparison.price - past.value()),
+    poor_adjustments: @weigh(valuation, (it, past) => Line(it, past, @subject).poor_adjustments),
+    market_drift: @weigh(valuation, (it, past) => Line(it, past, @subject).market_drift),
+    luck_in_comparisons: @weigh(valuation, (it, past) => Line(it, past, @subject).buyer_luck),
     luck_in_sale: Usd(@subject.value() - @subject.price),
   }
 }
@@ -125,34 +152,58 @@ pub fn Evidence.weigh(self, valuation: Valuation, dollars: fn(Comparison, PastSa
 // ## What each part means
 // These follow README.md, and share no helper with the code that they judge.
 
+pub spec fn is_line_of(
+  line: Line,
+  comparison: Comparison,
+  past: PastSale,
+  subject: PastSale,
+) -> Bool {
+  line.sale == comparison.sale
+    and line.fair_market == rise_since(past, subject)
+    and line.poor_adjustments == adjustment_dollars(comparison, past, subject)
+    and line.market_drift == drift_dollars(past, subject)
+    and line.buyer_luck == luck_dollars(comparison, past)
+}
+
+// How far the comparison's own value had risen since it sold. No price comes into it.
+pub spec fn rise_since(past: PastSale, subject: PastSale) -> Int {
+  worth(past.house, subject.tastes) - worth(past.house, past.tastes)
+}
+
 // How far each adjustment was from what its difference was worth that day.
+spec fn adjustment_dollars(comparison: Comparison, past: PastSale, subject: PastSale) -> Int {
+  (made, rates, house, other) = (comparison.adjustments, subject.tastes, subject.house, past.house)
+  (made.space - rates.space * (house.space - other.space))
+    + (made.condition - rates.condition * (house.condition - other.condition))
+    + (made.quiet - rates.quiet * (house.quiet - other.quiet))
+    + (made.schools - rates.schools * (house.schools - other.schools))
+}
+
+spec fn drift_dollars(past: PastSale, subject: PastSale) -> Int { -rise_since(past, subject) }
+
+// What the comparison's buyer paid over its value at the time. Later tastes don't come into it.
+spec fn luck_dollars(comparison: Comparison, past: PastSale) -> Int {
+  comparison.price - worth(past.house, past.tastes)
+}
+
 pub spec fn adjustment_cents(evidence: Evidence, valuation: Valuation) -> Int {
-  (rates, house) = (evidence.subject.tastes, evidence.subject.house)
   [0, 1, 2].sum(i => {
-    (made, other) = (valuation.comparisons[i].adjustments, evidence.compared[i].house)
-    valuation.comparisons[i].weight * (
-      (made.space - rates.space * (house.space - other.space))
-        + (made.condition - rates.condition * (house.condition - other.condition))
-        + (made.quiet - rates.quiet * (house.quiet - other.quiet))
-        + (made.schools - rates.schools * (house.schools - other.schools))
-    )
+    comparison = valuation.comparisons[i]
+    comparison.weight * adjustment_dollars(comparison, evidence.compared[i], evidence.subject)
   })
 }
 
-// How far the comparisons' own values had fallen since they sold. No price comes into it.
 pub spec fn drift_cents(evidence: Evidence, valuation: Valuation) -> Int {
   [0, 1, 2].sum(i => {
-    past = evidence.compared[i]
-    valuation.comparisons[i].weight
-      * (worth(past.house, past.tastes) - worth(past.house, evidence.subject.tastes))
+    comparison = valuation.comparisons[i]
+    comparison.weight * drift_dollars(evidence.compared[i], evidence.subject)
   })
 }
 
-// What the comparisons' buyers paid over the values at the time. Later tastes don't come into it.
 pub spec fn earlier_luck_cents(evidence: Evidence, valuation: Valuation) -> Int {
   [0, 1, 2].sum(i => {
-    (comparison, past) = (valuation.comparisons[i], evidence.compared[i])
-    comparison.weight * (comparison.price - worth(past.house, past.tastes))
+    comparison = valuation.comparisons[i]
+    comparison.weight * luck_dollars(comparison, evidence.compared[i])
   })
 }
 

@@ -68,3 +68,17 @@ pub fn adjusting_schools(a: Int, b: Int, c: Int) -> Valuation {
     Adjustments { schools: c },
   ])
 }
+
+// The same houses, in a market that has moved. The first has gained $10,000 since it sold, the
+// second has lost $4,000, and the third is worth what it was.
+pub fn market_evidence() -> Evidence {
+  Evidence { subject: twin, compared: [poorer, _, _] } = schools_evidence()
+  Evidence {
+    subject: PastSale { ..twin, price: 405_000 },
+    compared: [
+      PastSale { ..poorer, price: 372_000, tastes: Tastes { ..twin.tastes, schools: 15_000 } },
+      PastSale { ..twin, price: 404_000, tastes: Tastes { ..twin.tastes, land: 89_000 } },
+      PastSale { ..twin, price: 397_000 },
+    ],
+  }
+}

@@ -1,8 +1,9 @@
 // How a valuation and its review are sent.
+import arrays
 import json { Json }
 import server/store
 import /src/biases
-import /src/reviews { Evidence }
+import /src/reviews { Evidence, Line }
 import /src/state { Entry }
 import /src/tastes
 import /src/town { DayNumber, SaleId, Town }
@@ -27,6 +28,7 @@ pub data ReviewReply {
   buyer_luck: Usd,
   buyer_luck_in_comparisons: Usd,
   biases: List<Text>,
+  comparisons: [Line; 3],  // in the order sent
 }
 
 fn ReviewReply.new(evidence: Evidence, valuation: Valuation) -> ReviewReply {
@@ -34,6 +36,7 @@ fn ReviewReply.new(evidence: Evidence, valuation: Valuation) -> ReviewReply {
   claim result.error.units
     == result.poor_adjustments.units + result.market_drift.units + result.buyer_luck.units
   claim reports(result, evidence, valuation)
+  claim lines_add_up(result, valuation)
 
   parts = evidence.split_error(valuation)
   ReviewReply {
@@ -45,6 +48,9 @@ fn ReviewReply.new(evidence: Evidence, valuation: Valuation) -> ReviewReply {
     buyer_luck: parts.luck_in_comparisons + parts.luck_in_sale,
     buyer_luck_in_comparisons: parts.luck_in_comparisons,
     biases: biases.shown_by(valuation, evidence).map(bias => bias.code()),
+    comparisons: arrays.map([0, 1, 2], i => {
+      Line(valuation.comparisons[i], evidence.compared[i], evidence.subject)
+    }),
   }
 }
 
@@ -59,6 +65,28 @@ spec fn reports(review: ReviewReply, evidence: Evidence, valuation: Valuation) -
     and review.buyer_luck_in_comparisons.units == reviews.earlier_luck_cents(evidence, valuation)
     and review.buyer_luck.units
       == review.buyer_luck_in_comparisons.units + 100 * (review.underlying_value - sold.price)
+    and every i in 0..3 {
+      reviews.is_line_of(
+        review.comparisons[i],
+        valuation.comparisons[i],
+        evidence.compared[i],
+        sold,
+      )
+    }
+}
+
+// What a trainee can check by hand: each line explains its adjusted price, and together they give
+// the totals.
+spec fn lines_add_up(review: ReviewReply, valuation: Valuation) -> Bool {
+  (lines, sent) = (review.comparisons, valuation.comparisons)
+  review.poor_adjustments.units == [0, 1, 2].sum(i => sent[i].weight * lines[i].poor_adjustments)
+    and review.market_drift.units == [0, 1, 2].sum(i => sent[i].weight * lines[i].market_drift)
+    and review.buyer_luck_in_comparisons.units
+      == [0, 1, 2].sum(i => sent[i].weight * lines[i].buyer_luck)
+    and every i in 0..3 {
+      lines[i].poor_adjustments + lines[i].market_drift + lines[i].buyer_luck
+        == sent[i].adjusted_price() - review.underlying_value
+    }
 }
 
 pub data ValuationReply is Json {

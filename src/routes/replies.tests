@@ -1,6 +1,6 @@
 import /src/houses { House }
 import /src/reviews { PastSale }
-import /src/samples { sample_house, sample_tastes, valuation_of }
+import /src/samples { market_evidence, sample_house, sample_tastes, valuation_of }
 import /src/tastes { Tastes }
 
 test "a review is sent whole, where one sale has drift, luck and a poor adjustment at once" {
@@ -27,5 +27,36 @@ test "a review is sent whole, where one sale has drift, luck and a poor adjustme
     buyer_luck: -16_000,
     buyer_luck_in_comparisons: 14_000,
     biases: ["overvalues_space", "stale_sales", "eccentric_sales"],
+    comparisons: [
+      line(1, 18_000, 6_000, -18_000, 28_000),
+      line(2, 0, 0, 0, 0),
+      line(3, 0, 0, 0, 0),
+    ],
+  }
+}
+
+fn line(sale: Int, fair_market: Int, poor_adjustments: Int, drift: Int, luck: Int) -> Line {
+  Line { sale, fair_market, poor_adjustments, market_drift: drift, buyer_luck: luck }
+}
+
+test "with no adjustment for the market, each line has all of its sale's drift" {
+  evidence = market_evidence()
+  valuation =
+    valuation_of(evidence, [Adjustments { schools: 20_000 }, Adjustments {}, Adjustments {}])
+  expect valuation.figure == 396_250
+  expect ReviewReply(evidence, valuation) == ReviewReply {
+    sale_price: 405_000,
+    underlying_value: 400_000,
+    error: -8_750,
+    poor_adjustments: 0,
+    market_drift: -4_000,
+    buyer_luck: -4_750,
+    buyer_luck_in_comparisons: 250,
+    biases: [],
+    comparisons: [
+      line(1, 10_000, 0, -10_000, 2_000),
+      line(2, -4_000, 0, 4_000, 0),
+      line(3, 0, 0, 0, -3_000),
+    ],
   }
 }
