@@ -14,7 +14,7 @@ pub type Bias =
   | inconsistent(Feature)  // Mistakes in both directions, which left neither of those.
   | adjusts_high           // Taken together, the adjustments left the figure too high.
   | adjusts_low
-  | stale_sales      // The market had moved a long way since the chosen sales.
+  | stale_sales      // The market had moved a long way since the chosen sales, uncorrected.
   | eccentric_sales  // The chosen sales' buyers paid far from their values.
 
 pub fn Bias.code(self) -> Text {

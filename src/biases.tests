@@ -1,5 +1,8 @@
 import ./houses { House }
-import ./samples { adjusting_schools, schools_evidence, sample_house, sample_tastes, valuation_of }
+import ./samples {
+  adjusting_market, adjusting_schools, market_evidence, schools_evidence, sample_house,
+  sample_tastes, valuation_of,
+}
 import ./tastes { Tastes }
 import ./valuations { Adjustments }
 
@@ -82,6 +85,23 @@ test "stale and eccentric sales are told apart from poor adjustments" {
   expect biases_with(PastSale { house, tastes: then, price: 370_000 + sign * 11_100 }) == []
   expect biases_with(PastSale { house, tastes: then, price: 370_000 + sign * 11_101 })
     == ["eccentric_sales"]
+}
+
+fn biases_for_market(evidence: Evidence, a: Int, b: Int, c: Int) -> List<Text> {
+  shown_by(adjusting_market(evidence, a, b, c), evidence).map(bias => bias.code())
+}
+
+// The first sale's house has gained $50,000.
+fn boom_evidence() -> Evidence {
+  var evidence = market_evidence()
+  evidence.compared[0].tastes.land = 45_000
+  evidence.compared[0].price = 330_000
+  evidence
+}
+
+test "an old sale that's well adjusted isn't stale" {
+  expect biases_for_market(boom_evidence(), 33_999, -4_000, 0) == ["stale_sales"]
+  expect biases_for_market(boom_evidence(), each(34_000, 50_000, 60_400), -4_000, 0) == []
 }
 
 expect recurring([]) == [] and recurring([:stale_sales, :stale_sales]) == []

@@ -614,6 +614,44 @@ test "a comparison has to be worth something once it's adjusted" with scenarios 
   })
 }
 
+// Like `proposal`, but adds `dollars` to the second sale for the market.
+fn proposal_for_market(client: TestClient, dollars: Int) -> Proposal {
+  var sent = proposal(client)
+  sent.comparisons[1].adjustments.market = dollars
+  sent.figure += Usd.units(25 * dollars)
+  sent
+}
+
+test "a market adjustment counts in the adjusted price, and in every refusal" with scenarios {
+  with_server(() => {
+    ann = sign_up("ann")
+    price = ann.get("/sales").int_at("items.1.price")
+    plain = ann.put("/days/31/valuation", json.encode(proposal(ann)).replace(`,"market":0`, ""))
+    expect plain.int_at("comparisons.1.adjustments.market") == 0
+
+    uncounted =
+      submit(ann, 31, Proposal { ..proposal_for_market(ann, -4_000), figure: proposal(ann).figure })
+    expect uncounted.status() == 422 and uncounted.text_at("error") == "does_not_add_up"
+    worthless = submit(ann, 31, proposal_for_market(ann, -price))
+    expect worthless.status() == 422 and worthless.text_at("error") == "adjusted_price_too_low"
+    largest = json.encode(proposal_for_market(ann, 10_000_000))
+    for too_large in ["10000001", "-10000001", "0.5"] {
+      body = largest.replace(`"market":10000000`, `"market":` + too_large)
+      expect ann.put("/days/31/valuation", body).status() == 400
+    }
+
+    expect ann.get("/days/31/valuation").body == plain.body
+
+    dollars = each(1 - price, 10_000_000)
+    saved = submit(ann, 31, proposal_for_market(ann, dollars))
+    expect saved.int_at("comparisons.1.adjustments.market") == dollars
+    expect saved.int_at("comparisons.1.adjusted_price") == price + dollars
+    for reply in [saved, ann.get("/days/31/valuation"), ann.get("/valuations")] {
+      expect not reply.contains("review") and not reply.contains("fair")
+    }
+  })
+}
+
 // Whatever fails, and in whatever order the requests run, an accepted valuation is kept and a
 // refused one isn't.
 test "trainees submit while the mentor closes the day" with scenarios {
@@ -840,6 +878,7 @@ test "a closed day from before market adjustments keeps its review and its ranki
     expect closed.json_at("figure") == "499990.00"
     expect [0, 1, 2].map(i => closed.int_at("comparisons.{i}.adjusted_price"))
       == [510_600, 493_900, 482_600]
+    expect [0, 1, 2].all(i => closed.int_at("comparisons.{i}.adjustments.market") == 0)
     expect closed.json_at("review").starts_with(
       `{"sale_price":440300,"underlying_value":438473,"error":59690.00,"poor_adjustments":7142.40,`
         + `"market_drift":49949.50,"buyer_luck":2598.10,"buyer_luck_in_comparisons":4425.10,`
@@ -880,9 +919,10 @@ test "an open day's valuation from before market adjustments can be replaced" wi
   with_data_before_market(ann => {
     open = ann.get("/days/32/valuation")
     expect open.json_at("figure") == "529810.00" and not open.contains("review")
+    expect [0, 1, 2].all(i => open.int_at("comparisons.{i}.adjustments.market") == 0)
 
-    replaced = submit(ann, 32, proposal(ann))
-    expect replaced.status() == 200
+    replaced = submit(ann, 32, proposal_for_market(ann, 7_000))
+    expect replaced.int_at("comparisons.1.adjustments.market") == 7_000
     kill()
     start([])
     expect ann.get("/days/32/valuation").body == replaced.body

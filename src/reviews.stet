@@ -63,6 +63,9 @@ pub fn PastSale.fair_market(self, past: PastSale) -> Int {
   @tastes.value_of(past.house) - past.value()
 }
 
+// The part of a market adjustment that lies between 0 and the fair amount. The rest is its excess.
+pub fn correction(made: Int, fair: Int) -> Int { made.clamp(min(fair, 0), max(fair, 0)) }
+
 // One comparison's part in an error, in dollars and before weighting. It's sent as it is.
 pub data Line {
   sale: SaleId,
@@ -77,22 +80,30 @@ pub fn Line.new(comparison: Comparison, past: PastSale, subject: PastSale) -> Li
   claim result.poor_adjustments + result.market_drift + result.buyer_luck
     == comparison.adjusted_price() - worth(subject.house, subject.tastes)
 
+  // A market adjustment takes away only drift that was there. It can't add any, or reverse it.
+  spec made = comparison.adjustments.market
+  spec drift = -rise_since(past, subject)
+  claim 0 <= result.market_drift <= drift or drift <= result.market_drift <= 0
+  claim (result.market_drift - drift).abs() <= made.abs()
+  claim if made == -drift { result.market_drift == 0 }
+
   fair_market = subject.fair_market(past)
+  corrected = correction(comparison.adjustments.market, fair_market)
   fair_for_features = subject.value() - subject.tastes.value_of(past.house)
   Line {
     sale: comparison.sale,
     fair_market,
-    poor_adjustments: comparison.adjustments.total() - fair_for_features,
-    market_drift: -fair_market,
+    poor_adjustments: comparison.adjustments.total() - fair_for_features - corrected,
+    market_drift: corrected - fair_market,
     buyer_luck: comparison.price - past.value(),
   }
 }
 
 // The parts of an error. One is positive if it put the figure above the price.
 pub data Breakdown {
-  // How far the adjustments were from what the differences were worth.
+  // How far the adjustments were from what the differences were worth, and the market's excess.
   poor_adjustments: Usd,
-  // How far the comparisons' own values had moved since they sold.
+  // How far the comparisons' own values had moved since they sold, less what was corrected.
   market_drift: Usd,
   // What the comparisons' buyers paid over their values.
   luck_in_comparisons: Usd,
@@ -115,6 +126,7 @@ pub fn Evidence.split_error(self, valuation: Valuation) -> Breakdown {
   // Nobody is blamed for what they got right, and nothing is put down to a cause that wasn't there.
   claim if every i in 0..3 {
     is_fair(valuation.comparisons[i], @compared[i].house, @subject)
+      and excess_dollars(valuation.comparisons[i], @compared[i], @subject) == 0
   } {
     result.poor_adjustments == 0
   }
@@ -161,7 +173,7 @@ pub spec fn is_line_of(
   line.sale == comparison.sale
     and line.fair_market == rise_since(past, subject)
     and line.poor_adjustments == adjustment_dollars(comparison, past, subject)
-    and line.market_drift == drift_dollars(past, subject)
+    and line.market_drift == drift_dollars(comparison, past, subject)
     and line.buyer_luck == luck_dollars(comparison, past)
 }
 
@@ -170,16 +182,30 @@ pub spec fn rise_since(past: PastSale, subject: PastSale) -> Int {
   worth(past.house, subject.tastes) - worth(past.house, past.tastes)
 }
 
-// How far each adjustment was from what its difference was worth that day.
+// Whatever went past the fair market adjustment, went the wrong way, or was made where nothing had
+// moved.
+pub spec fn excess_dollars(comparison: Comparison, past: PastSale, subject: PastSale) -> Int {
+  (made, fair) = (comparison.adjustments.market, rise_since(past, subject))
+  if 0 <= made <= fair or fair <= made <= 0 { return 0 }
+  if 0 < fair < made or made < fair < 0 { made - fair } else { made }
+}
+
+// How far each adjustment was from what its difference was worth that day, and the market's excess.
 spec fn adjustment_dollars(comparison: Comparison, past: PastSale, subject: PastSale) -> Int {
   (made, rates, house, other) = (comparison.adjustments, subject.tastes, subject.house, past.house)
   (made.space - rates.space * (house.space - other.space))
     + (made.condition - rates.condition * (house.condition - other.condition))
     + (made.quiet - rates.quiet * (house.quiet - other.quiet))
     + (made.schools - rates.schools * (house.schools - other.schools))
+    + excess_dollars(comparison, past, subject)
 }
 
-spec fn drift_dollars(past: PastSale, subject: PastSale) -> Int { -rise_since(past, subject) }
+// The drift that was left by the rest of the market adjustment.
+spec fn drift_dollars(comparison: Comparison, past: PastSale, subject: PastSale) -> Int {
+  comparison.adjustments.market
+    - excess_dollars(comparison, past, subject)
+    - rise_since(past, subject)
+}
 
 // What the comparison's buyer paid over its value at the time. Later tastes don't come into it.
 spec fn luck_dollars(comparison: Comparison, past: PastSale) -> Int {
@@ -196,7 +222,7 @@ pub spec fn adjustment_cents(evidence: Evidence, valuation: Valuation) -> Int {
 pub spec fn drift_cents(evidence: Evidence, valuation: Valuation) -> Int {
   [0, 1, 2].sum(i => {
     comparison = valuation.comparisons[i]
-    comparison.weight * drift_dollars(evidence.compared[i], evidence.subject)
+    comparison.weight * drift_dollars(comparison, evidence.compared[i], evidence.subject)
   })
 }
 
@@ -207,7 +233,7 @@ pub spec fn earlier_luck_cents(evidence: Evidence, valuation: Valuation) -> Int 
   })
 }
 
-// Each adjustment is exactly what its difference was worth.
+// Each feature's adjustment is exactly what its difference was worth.
 pub spec fn is_fair(comparison: Comparison, other: House, subject: PastSale) -> Bool {
   (made, rates, house) = (comparison.adjustments, subject.tastes, subject.house)
   made.space == rates.space * (house.space - other.space)
@@ -216,14 +242,20 @@ pub spec fn is_fair(comparison: Comparison, other: House, subject: PastSale) -> 
     and made.schools == rates.schools * (house.schools - other.schools)
 }
 
-// However badly a trainee adjusts, none of it is excused as drift or luck.
+// However badly a trainee adjusts, none of it is excused as drift or luck. Only `market` can change
+// drift, and `Line.new` says how far.
 pub proof fn adjustments_are_never_excused(evidence: Evidence, one: Valuation, other: Valuation) {
   require every i in 0..3 {
     one.comparisons[i].price == other.comparisons[i].price
       and one.comparisons[i].weight == other.comparisons[i].weight
   }
 
-  claim evidence.split_error(one).market_drift == evidence.split_error(other).market_drift
+  claim if every i in 0..3 {
+    one.comparisons[i].adjustments.market == other.comparisons[i].adjustments.market
+  } {
+    evidence.split_error(one).market_drift == evidence.split_error(other).market_drift
+  }
+
   claim evidence.split_error(one).luck_in_comparisons
     == evidence.split_error(other).luck_in_comparisons
 }

@@ -32,7 +32,8 @@ pub fn choice(sale: Int, weight: Weight, adjustments: Adjustments = Adjustments 
 pub fn proposal_of(town: Town, comparisons: [Choice; 3]) -> Proposal {
   cents = comparisons.sum(it => {
     price = town.sale(it.sale)?.price else panic("the test names a completed sale")
-    it.weight * (price + Feature.all.sum(feature => it.adjustments.amount(feature)))
+    for_features = Feature.all.sum(feature => it.adjustments.amount(feature))
+    it.weight * (price + for_features + it.adjustments.market)
   })
 
   Proposal { figure: Usd.units(cents), comparisons }
@@ -81,4 +82,13 @@ pub fn market_evidence() -> Evidence {
       PastSale { ..twin, price: 397_000 },
     ],
   }
+}
+
+// The features are adjusted fairly.
+pub fn adjusting_market(evidence: Evidence, a: Int, b: Int, c: Int) -> Valuation {
+  valuation_of(evidence, [
+    Adjustments { schools: 20_000, market: a },
+    Adjustments { market: b },
+    Adjustments { market: c },
+  ])
 }

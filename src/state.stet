@@ -88,8 +88,8 @@ pub State is saved_state.Stored {
     has_prices_above_zero = valuations.all_changes(before.valuations, (_, _, changed) => {
       valuation = changed else return true
       valuation.comparisons.all(it => {
-        Adjustments { space, condition, quiet, schools } = it.adjustments
-        it.price + space + condition + quiet + schools > 0
+        Adjustments { space, condition, quiet, schools, market } = it.adjustments
+        it.price + space + condition + quiet + schools + market > 0
       })
     })
 

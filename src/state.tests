@@ -86,7 +86,9 @@ test "a valuation rests on sales that were already completed" {
 // Like `valuation_in`, but with one of the sales adjusted to that many dollars.
 fn valuation_with_price(position: Int, dollars: Int) -> Valuation {
   var comparisons = valuation_in(sample_town()).comparisons
-  comparisons[position].adjustments.quiet = dollars - comparisons[position].price
+  change = dollars - comparisons[position].price
+  comparisons[position].adjustments =
+    each(Adjustments { quiet: change }, Adjustments { market: change })
   Valuation(Usd.units(comparisons.sum(it => it.weight * it.adjusted_price())), comparisons, noon)
 }
 

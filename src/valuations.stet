@@ -1,5 +1,5 @@
-// A valuation: three past sales, each adjusted for how it differs from the day's house, and
-// weighted to give one figure.
+// A valuation: three past sales, each adjusted for how it differs from the day's house and for how
+// the market has moved, and weighted to give one figure.
 //
 // Prices and adjustments are whole dollars and weights are whole percents, so a weight times an
 // amount is a whole number of cents, and nothing is ever rounded.
@@ -14,12 +14,14 @@ pub type Figure = Usd where 0 < it <= 100_000_000
 pub type Weight = Int where 1 <= it <= 98
 pub type Adjustment = Int where -10_000_000 <= it <= 10_000_000
 
-// Dollars to add to a sale's price. One is positive where the day's house is the better of the two.
+// Dollars to add to a sale's price. One is positive where the day's house is the better of the two,
+// and `market` is positive where values have risen since the sale.
 pub data Adjustments is Json {
   space: Adjustment = 0,
   condition: Adjustment = 0,
   quiet: Adjustment = 0,
   schools: Adjustment = 0,
+  market: Adjustment = 0,
 }
 
 pub fn Adjustments.amount(self, feature: Feature) -> Adjustment {
@@ -31,7 +33,7 @@ pub fn Adjustments.amount(self, feature: Feature) -> Adjustment {
   }
 }
 
-pub fn Adjustments.total(self) -> Int { @space + @condition + @quiet + @schools }
+pub fn Adjustments.total(self) -> Int { @space + @condition + @quiet + @schools + @market }
 
 // What a trainee sends.
 pub data Choice is Json { sale: SaleId, weight: Weight, adjustments: Adjustments = Adjustments {} }
@@ -53,7 +55,7 @@ pub type Valuation {
   claim @figure.units == @comparisons.sum(it => {
     it.weight * (
       it.price + it.adjustments.space + it.adjustments.condition + it.adjustments.quiet
-        + it.adjustments.schools
+        + it.adjustments.schools + it.adjustments.market
     )
   })
 
@@ -131,6 +133,6 @@ spec fn is_sound(proposal: Proposal, town: Town, now: Moment) -> Bool {
 }
 
 spec fn adjusted(choice: Choice, price: Int) -> Int {
-  Adjustments { space, condition, quiet, schools } = choice.adjustments
-  price + space + condition + quiet + schools
+  Adjustments { space, condition, quiet, schools, market } = choice.adjustments
+  price + space + condition + quiet + schools + market
 }

@@ -8,7 +8,7 @@ import ./built { mentor_name, sign_in, start }
 
 const class_size = 20
 const largest_adjustment = 10_000_000
-const features: List<Text> = ["space", "condition", "quiet", "schools"]
+const adjustment_names: List<Text> = ["space", "condition", "quiet", "schools", "market"]
 
 type Usd = Decimal(2)
 
@@ -21,8 +21,8 @@ fn submit(trainee: web.Client, day: Int, dollars: Int) {
   sales = trainee.get("/sales?limit=3").json()
   for i, weight in [98, 1, 1] {
     sale = sales.at("items").item(i)
-    cents += weight * (sale.at("price").int() + 4 * dollars)
-    adjustments = Map.of(features, feature => (feature, dollars))
+    cents += weight * (sale.at("price").int() + adjustment_names.size * dollars)
+    adjustments = Map.of(adjustment_names, name => (name, dollars))
     comparisons.push(Choice { sale: sale.at("id").int(), weight, adjustments })
   }
 

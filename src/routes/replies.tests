@@ -1,6 +1,7 @@
 import /src/houses { House }
 import /src/reviews { PastSale }
-import /src/samples { market_evidence, sample_house, sample_tastes, valuation_of }
+import /src/samples { adjusting_market, market_evidence, sample_house, sample_tastes, valuation_of }
+import /src/scoring
 import /src/tastes { Tastes }
 
 test "a review is sent whole, where one sale has drift, luck and a poor adjustment at once" {
@@ -41,8 +42,7 @@ fn line(sale: Int, fair_market: Int, poor_adjustments: Int, drift: Int, luck: In
 
 test "with no adjustment for the market, each line has all of its sale's drift" {
   evidence = market_evidence()
-  valuation =
-    valuation_of(evidence, [Adjustments { schools: 20_000 }, Adjustments {}, Adjustments {}])
+  valuation = adjusting_market(evidence, 0, 0, 0)
   expect valuation.figure == 396_250
   expect ReviewReply(evidence, valuation) == ReviewReply {
     sale_price: 405_000,
@@ -59,4 +59,35 @@ test "with no adjustment for the market, each line has all of its sale's drift" 
       line(3, 0, 0, 0, -3_000),
     ],
   }
+}
+
+test "fair market adjustments leave only luck" {
+  evidence = market_evidence()
+  valuation = adjusting_market(evidence, 10_000, -4_000, 0)
+  review = ReviewReply(evidence, valuation)
+  expect valuation.figure == 400_250 and scoring.points(valuation.figure, 400_000) == 994
+  expect review.poor_adjustments == 0 and review.market_drift == 0 and review.buyer_luck == -4_750
+  expect review.biases == []
+}
+
+test "a market adjustment may fall short, go the wrong way, or be made where nothing moved" {
+  evidence = market_evidence()
+  valuation = adjusting_market(evidence, 6_000, 2_000, -1_000)
+  review = ReviewReply(evidence, valuation)
+  expect valuation.figure == 399_500
+  expect review.comparisons == [
+    line(1, 10_000, 0, -4_000, 2_000),
+    line(2, -4_000, 2_000, 4_000, 0),
+    line(3, 0, -1_000, 0, -3_000),
+  ]
+
+  expect review.poor_adjustments == 250 and review.market_drift == -1_000 and review.biases == []
+}
+
+test "what goes past the fair market adjustment is a poor one, with its sign" {
+  evidence = market_evidence()
+  review = ReviewReply(evidence, adjusting_market(evidence, 14_000, -12_000, 0))
+  expect review.comparisons[..2]
+    == [line(1, 10_000, 4_000, 0, 2_000), line(2, -4_000, -8_000, 0, 0)]
+  expect review.poor_adjustments == 0 and review.market_drift == 0 and review.biases == []
 }
