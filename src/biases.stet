@@ -1,6 +1,6 @@
 // The habits that a valuation shows, and which of them keep returning.
 import ./houses { Feature }
-import ./reviews { Evidence, PastSale, is_fair }
+import ./reviews { Evidence, PastSale, excess_dollars, is_fair, rise_since }
 import ./tastes { worth }
 import ./valuations { Comparison, Usd, Valuation }
 
@@ -12,6 +12,7 @@ pub type Bias =
   | overvalues(Feature)
   | undervalues(Feature)
   | inconsistent(Feature)  // Mistakes in both directions, which left neither of those.
+  | misjudges_market       // Market adjustments went too far, or the wrong way.
   | adjusts_high           // Taken together, the adjustments left the figure too high.
   | adjusts_low
   | stale_sales      // The market had moved a long way since the chosen sales, uncorrected.
@@ -22,6 +23,7 @@ pub fn Bias.code(self) -> Text {
     :overvalues(feature) => "overvalues_{feature.name}"
     :undervalues(feature) => "undervalues_{feature.name}"
     :inconsistent(feature) => "inconsistent_{feature.name}"
+    :misjudges_market => "misjudges_market"
     :adjusts_high => "adjusts_high"
     :adjusts_low => "adjusts_low"
     :stale_sales => "stale_sales"
@@ -35,7 +37,7 @@ fn Bias.opposite(self) -> Bias? {
     :undervalues(feature) => :overvalues(feature)
     :adjusts_high => :adjusts_low
     :adjusts_low => :adjusts_high
-    :inconsistent(_) | :stale_sales | :eccentric_sales => none
+    :inconsistent(_) | :misjudges_market | :stale_sales | :eccentric_sales => none
   }
 }
 
@@ -45,7 +47,10 @@ pub fn shown_by(valuation: Valuation, evidence: Evidence) -> List<Bias> {
     is_misjudged(valuation, evidence, feature) == any bias in result { bias.is_about(feature) }
   }
 
+  claim result.has(:misjudges_market) == is_market_misjudged(valuation, evidence)
+
   var shown = Feature.all.filter_map(feature => feature_bias(valuation, evidence, feature))
+  if misjudges_market(valuation, evidence) { shown.push(:misjudges_market) }
   parts = evidence.split_error(valuation)
   one_percent = Usd.units(evidence.subject.value())
   if parts.poor_adjustments > one_percent * 2 { shown.push(:adjusts_high) }
@@ -130,6 +135,54 @@ spec fn cents_at_stake(
   })
 
   (rows.sum(it => it.0), rows.sum(it => it.1), rows.sum(it => it.2))
+}
+
+// Signs are ignored, so that one excess can't hide another. A fifth of the fair amounts is let off,
+// and so is anything up to 1% of the house's value.
+fn misjudges_market(valuation: Valuation, evidence: Evidence) -> Bool {
+  claim result == is_market_misjudged(valuation, evidence)
+
+  // Nobody is blamed for leaving the market alone, or for correcting only drift that was there.
+  claim if every i in 0..3 {
+    made = valuation.comparisons[i].adjustments.market
+    rise = rise_since(evidence.compared[i], evidence.subject)
+    0 <= made <= rise or rise <= made <= 0
+  } {
+    not result
+  }
+
+  subject = evidence.subject
+  fair = evidence.weigh(valuation, (_, past) => subject.fair_market(past).abs())
+  excesses = evidence.weigh(valuation, (comparison, past) => {
+    made = comparison.adjustments.market
+    (made - reviews.correction(made, subject.fair_market(past))).abs()
+  })
+
+  excesses * 5 > fair and excesses > Usd.units(subject.value())
+}
+
+spec fn is_market_misjudged(valuation: Valuation, evidence: Evidence) -> Bool {
+  (sent, subject) = (valuation.comparisons, evidence.subject)
+  fair_cents = [0, 1, 2].sum(i => sent[i].weight * rise_since(evidence.compared[i], subject).abs())
+  excess_cents = [0, 1, 2].sum(
+    i => sent[i].weight * excess_dollars(sent[i], evidence.compared[i], subject).abs()
+  )
+  5 * excess_cents > fair_cents and excess_cents > worth(subject.house, subject.tastes)
+}
+
+pub proof fn market_changes_no_feature_bias(
+  evidence: Evidence,
+  one: Valuation,
+  other: Valuation,
+  feature: Feature,
+) {
+  require every i in 0..3 {
+    one.comparisons[i].weight == other.comparisons[i].weight
+      and one.comparisons[i].adjustments.amount(feature)
+        == other.comparisons[i].adjustments.amount(feature)
+  }
+
+  claim feature_bias(one, evidence, feature) == feature_bias(other, evidence, feature)
 }
 
 pub data Recurrence { bias: Bias, times: Int }

@@ -104,6 +104,27 @@ test "an old sale that's well adjusted isn't stale" {
   expect biases_for_market(boom_evidence(), each(34_000, 50_000, 60_400), -4_000, 0) == []
 }
 
+test "the market is misjudged past 1% of the value, even if the excesses cancel out" {
+  evidence = market_evidence()
+  expect biases_for_market(evidence, 14_000, -12_000, 0) == []
+  expect biases_for_market(evidence, 14_000, -12_001, 0) == ["misjudges_market"]
+  expect biases_for_market(evidence, 14_000, -12_000, each(-1, 1)) == ["misjudges_market"]
+  expect biases_for_market(evidence, 30_000, -4_000, 0) == ["misjudges_market", "adjusts_high"]
+}
+
+test "where the market has moved a long way, a fifth of that is let off" {
+  expect biases_for_market(boom_evidence(), 60_400, -4_000, 0) == []
+  expect biases_for_market(boom_evidence(), 60_401, -4_000, 0) == ["misjudges_market"]
+}
+
+test "a misjudged market is listed after the features, and changes none of their biases" {
+  evidence = boom_evidence()
+  valuation =
+    valuation_of(evidence, [Adjustments { market: -20_000 }, Adjustments {}, Adjustments {}])
+  expect shown_by(valuation, evidence).map(bias => bias.code())
+    == ["undervalues_schools", "misjudges_market", "adjusts_low", "stale_sales"]
+}
+
 expect recurring([]) == [] and recurring([:stale_sales, :stale_sales]) == []
 
 test "a bias keeps returning if it outnumbers its opposite by three" {
@@ -128,8 +149,8 @@ test "each bias has a name of its own" {
   all = Feature.all.map(it => Bias.overvalues(it))
     + Feature.all.map(it => Bias.undervalues(it))
     + Feature.all.map(it => Bias.inconsistent(it))
-    + [Bias.adjusts_high, :adjusts_low, :stale_sales, :eccentric_sales]
-  expect Set.of(all.map(bias => bias.code())).size == 16
+    + [Bias.misjudges_market, :adjusts_high, :adjusts_low, :stale_sales, :eccentric_sales]
+  expect Set.of(all.map(bias => bias.code())).size == 17
 }
 
 test "biases that are as common as each other are listed by name" {

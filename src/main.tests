@@ -652,6 +652,23 @@ test "a market adjustment counts in the adjusted price, and in every refusal" wi
   })
 }
 
+test "the mentor sees a trainee who keeps misjudging the market, whichever way" with scenarios {
+  with_server(() => {
+    (ann, mentor) = (sign_up("ann"), log_in("mentor"))
+    for i, dollars in [100_000, -100_000, 100_000] {
+      expect not recurring_biases(mentor).contains("misjudges_market")
+      expect submit(ann, 31 + i, proposal_for_market(ann, dollars)).status() == 200
+      _ = close_today(mentor)
+    }
+
+    expect recurring_biases(mentor).contains(`{"bias":"misjudges_market","times":3}`)
+    expect mentor.get("/mentor/biases").contains(`{"bias":"misjudges_market","trainees":1}`)
+    seen = mentor.get("/mentor/trainees/{ann.get("/me").text_at("id")}/valuations")
+    expect seen.int_at("items.0.review.comparisons.size") == 3
+    expect seen.body == ann.get("/valuations").body
+  })
+}
+
 // Whatever fails, and in whatever order the requests run, an accepted valuation is kept and a
 // refused one isn't.
 test "trainees submit while the mentor closes the day" with scenarios {

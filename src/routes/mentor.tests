@@ -1,4 +1,4 @@
-import /src/samples { adjusting_schools, schools_evidence }
+import /src/samples { adjusting_market, adjusting_schools, market_evidence, schools_evidence }
 
 fn habits(recurring: [Bias]) -> Habits {
   Habits { reviewed: 10, recurring: recurring.map(bias => Recurrence { bias, times: 4 }) }
@@ -37,4 +37,17 @@ test "an inconsistent feature recurs like any other bias, and has no opposite" {
   expect found.recurring.map(it => (it.bias.code(), it.times))
     == expected.map(bias => ("{bias}", 3))
   expect tally([found]).recurring == expected.map(bias => SharedBias { bias, trainees: 1 })
+}
+
+test "a misjudged market recurs at the third review, and has no opposite" {
+  (evidence, times) = (market_evidence(), each(2, 3))
+  recent = List.filled(times, adjusting_market(evidence, 14_000, -12_001, 0))
+    + List.filled(10 - times, adjusting_market(evidence, 14_000, -12_000, 0))
+  found = Habits(recent.map(valuation => biases.shown_by(valuation, evidence)))
+  if times == 2 {
+    expect found.recurring == []
+  } else {
+    expect found.recurring == [Recurrence { bias: :misjudges_market, times: 3 }]
+    expect tally([found]).recurring == [SharedBias { bias: "misjudges_market", trainees: 1 }]
+  }
 }
