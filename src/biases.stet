@@ -2,7 +2,7 @@
 import ./houses { Feature }
 import ./reviews { Evidence, PastSale, excess_dollars, is_fair, rise_since }
 import ./tastes { worth }
-import ./valuations { Comparison, Usd, Valuation }
+import ./valuations { Adjustments, Comparison, Usd, Valuation }
 
 // A new valuation pushes the oldest out, so a habit that's been dropped stops being reported.
 pub const recent_valuations = 10
@@ -170,19 +170,16 @@ spec fn is_market_misjudged(valuation: Valuation, evidence: Evidence) -> Bool {
   5 * excess_cents > fair_cents and excess_cents > worth(subject.house, subject.tastes)
 }
 
-pub proof fn market_changes_no_feature_bias(
-  evidence: Evidence,
-  one: Valuation,
-  other: Valuation,
-  feature: Feature,
-) {
+pub proof fn market_changes_no_feature_bias(evidence: Evidence, one: Valuation, other: Valuation) {
   require every i in 0..3 {
-    one.comparisons[i].weight == other.comparisons[i].weight
-      and one.comparisons[i].adjustments.amount(feature)
-        == other.comparisons[i].adjustments.amount(feature)
+    (a, b) = (one.comparisons[i], other.comparisons[i])
+    a.weight == b.weight
+      and a.adjustments == Adjustments { ..b.adjustments, market: a.adjustments.market }
   }
 
-  claim feature_bias(one, evidence, feature) == feature_bias(other, evidence, feature)
+  claim every feature: Feature {
+    feature_bias(one, evidence, feature) == feature_bias(other, evidence, feature)
+  }
 }
 
 pub data Recurrence { bias: Bias, times: Int }
