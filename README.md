@@ -1,10 +1,10 @@
 # The Appraiser's Street
 
 A daily valuation game, served as a JSON API. Each morning, one house in an invented town needs a
-value. Trainees pick three past sales, adjust each price for space, condition, quiet and schools,
-and weight the three to reach a figure. At midnight UTC the house sells, along with five others.
-Each trainee's error is then split into poor adjustments, market drift and buyer luck, and the
-mentor sees which biases keep returning. Meanwhile, the town's hidden tastes slowly change.
+value. Trainees pick three past sales, adjust each price for the market, space, condition, quiet and
+schools, and weight the three to reach a figure. At midnight UTC the house sells, along with five
+others. Each trainee's error is then split into poor adjustments, market drift and buyer luck, and
+the mentor sees which biases keep returning. Meanwhile, the town's hidden tastes slowly change.
 
 ## Running it
 
@@ -12,7 +12,8 @@ mentor sees which biases keep returning. Meanwhile, the town's hidden tastes slo
     MENTOR_NAME=mentor MENTOR_PASSWORD='choose a long one' tmp/main
 
 It listens on http://127.0.0.1:8080 (`HOST`, `PORT`) and saves in data/ (`DATA`). A new town has
-thirty days of sales behind it, so play starts on day 31.
+thirty days of sales behind it, so play starts on day 31. Once a market adjustment has been saved, a
+build from before them won't start on that data.
 
 ### Handing a class over
 
@@ -34,16 +35,16 @@ square meters, and the other three features are graded from 1 to 5, where 5 is b
     curl 127.0.0.1:8080/sales -H "Authorization: Bearer $TOKEN"
 
 Choose three sales. Add dollars to a price where today's house is better, and take them off where
-it's worse. The weights are whole percents that come to 100, and `FIGURE` has to be the weighted sum
-of the adjusted prices, to the cent. If it isn't, the refusal gives the sum. Each adjusted price has
-to be above $0.
+it's worse. Use `market` for how values have moved since the sale, as shown below. The weights are
+whole percents that come to 100, and `FIGURE` has to be the weighted sum of the adjusted prices, to
+the cent. If it isn't, the refusal gives the sum. Each adjusted price has to be above $0.
 
     curl -X PUT 127.0.0.1:8080/days/31/valuation -H "Authorization: Bearer $TOKEN" --json '{
       "figure": '$FIGURE',
       "comparisons": [
         {"sale": 180, "weight": 50, "adjustments": {"space": 18000, "quiet": -9000}},
         {"sale": 177, "weight": 30, "adjustments": {"condition": 15000}},
-        {"sale": 171, "weight": 20, "adjustments": {"space": -6000, "schools": 12000}}
+        {"sale": 70, "weight": 20, "adjustments": {"schools": 12000, "market": 10500}}
       ]}'
 
 Wait for midnight, or have the mentor close the day. The valuation then has a `review`.
@@ -57,17 +58,18 @@ if it pushed the figure above the price:
 
 | Part | What it measures |
 |-|-|
-| `poor_adjustments` | How far the adjustments were from what the differences were worth that day |
-| `market_drift` | How far the comparisons' own values had moved since they sold |
+| `poor_adjustments` | How far the adjustments were from what the differences were worth that day, plus any `market` that corrected no drift |
+| `market_drift` | How far the comparisons' own values had moved since they sold, less what `market` corrected |
 | `buyer_luck` | How far all four buyers strayed from underlying values. `buyer_luck_in_comparisons` is the three earlier buyers' share |
 
 Its `comparisons` show which sale let you down. There's a line for each, in the order sent, with the
 `sale` and that comparison's own three parts, in whole dollars before weighting. They add up to its
 adjusted price less the underlying value, and its luck is its own buyer's alone. A line's
-`fair_market` is how much that sale's house had gained since it sold.
+`fair_market` is how much that sale's house had gained since it sold. The part of your `market` that
+lies between 0 and that amount corrects drift, and the rest is a poor adjustment.
 
-Its `biases` name the habits that it shows, such as `overvalues_space`, or `inconsistent_schools`
-for mistakes in both directions. NOTES.md defines them.
+Its `biases` name the habits that it shows, such as `overvalues_space`, `misjudges_market`, or
+`inconsistent_schools` for mistakes in both directions. NOTES.md defines them.
 
 A day's ranking goes by distance from the house's underlying value. A figure earns 1,000 points,
 less one for each 0.01% that it missed by, down to 0.
@@ -91,6 +93,22 @@ three. A `role` is `"trainee"` or `"mentor"`.
 A list takes `limit`, up to 200, and `from`, which is the previous page's `next`. A ranking takes
 `limit` and `skip`.
 
+### Adjusting for the market
+
+    curl 127.0.0.1:8080/market -H "Authorization: Bearer $TOKEN"
+
+This gives the same standard house's value on every closed day. Find how much it has changed from
+the day of your sale to the latest day, and move the sale's price by the same share.
+
+Say that sale 70 was made on day 12, for $350,000. The `standard_value` was 400,000 on day 12, and
+412,000 on day 30. That's a rise of 3%, and 3% of $350,000 is $10,500, so send `"market": 10500`. If
+it had fallen to 388,000, you'd send `-10500`. Adjust for the four features as usual, at what you
+think they're worth today.
+
+That's only an estimate, since houses don't all move alike. If buyers have come to care more about
+schools, a house near good ones has gained more than the standard house. The open day is never
+listed, so last night's move is missing too.
+
 ## What's proved, and what's tested
 
 ### Proved
@@ -110,7 +128,8 @@ A list takes `limit`, up to 200, and `from`, which is the previous page's `next`
 
 **Prices.** A house's underlying value is its plot plus each feature at that day's rate. The
 function that sells a house saves that value, moved by up to 20% and rounded up to $100. How often
-buyers stray how far is only tested.
+buyers stray how far is only tested. /market lists only closed days, each with the standard house's
+value on that day. That it lists them all, newest first, is only tested.
 
 **Reviews:**
 - A review uses the sales that the valuation names, each with its own day's tastes, and the same
@@ -118,7 +137,14 @@ buyers stray how far is only tested.
 - Each amount in a review is exactly what the table above says, including
   `buyer_luck_in_comparisons`, and the three parts add up to the error. Fair adjustments leave
   nothing in `poor_adjustments`, and show no bias about any feature. No choice of adjustments
-  changes drift or luck.
+  changes luck, and only `market` changes drift.
+- A market adjustment takes away only drift that was really there in that comparison, and the rest
+  of it is a poor adjustment. It never changes how a feature is judged.
+- A review has a line for each comparison, in the order sent, with its own fair market adjustment
+  and three parts. They add up to its adjusted price less the underlying value, and by weight the
+  lines give exactly the review's totals.
+- `misjudges_market` is found just when the excesses pass both of NOTES.md's thresholds, so never
+  for a trainee who corrected only real drift, or none.
 - A review has a bias about a feature just when the comparisons that made too much of it, or those
   that made too little, come to more than NOTES.md's allowance. So opposite mistakes can't hide each
   other. Whether it's called overvalued, undervalued or inconsistent is only tested.
@@ -168,8 +194,9 @@ library's own way to delete an account skips those rules, so package.stet forbid
   biases that were found.
 - That a trainee's valuations are deleted when they leave, and that everyone but the last mentor can
   leave, even all at once.
-- The thresholds for the biases that aren't about a feature, the order of recurring ones, and the
-  mentor's counts for the class.
-- How houses and buyers are drawn, closing at midnight, and paging through sales and valuations.
-- That data from an earlier build opens, with the same amounts, points and ranks.
+- The thresholds for `adjusts_high`, `adjusts_low`, `stale_sales` and `eccentric_sales`, the order
+  of a review's biases and of recurring ones, and the mentor's counts for the class.
+- How houses and buyers are drawn, closing at midnight, and paging through lists.
+- That data from an earlier build opens with each `market` at 0, and with the same amounts, points
+  and ranks.
 - What survives races, crashes and disk faults.
