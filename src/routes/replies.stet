@@ -1,5 +1,4 @@
 // How a valuation and its review are sent.
-import arrays
 import json { Json }
 import server/store
 import /src/biases
@@ -28,7 +27,7 @@ pub data ReviewReply {
   buyer_luck: Usd,
   buyer_luck_in_comparisons: Usd,
   biases: List<Text>,
-  comparisons: [Line; 3],  // in the order sent
+  comparisons: List<Line>,  // in the order sent
 }
 
 fn ReviewReply.new(evidence: Evidence, valuation: Valuation) -> ReviewReply {
@@ -48,7 +47,7 @@ fn ReviewReply.new(evidence: Evidence, valuation: Valuation) -> ReviewReply {
     buyer_luck: parts.luck_in_comparisons + parts.luck_in_sale,
     buyer_luck_in_comparisons: parts.luck_in_comparisons,
     biases: biases.shown_by(valuation, evidence).map(bias => bias.code()),
-    comparisons: arrays.map([0, 1, 2], i => {
+    comparisons: [0, 1, 2].map(i => {
       Line(valuation.comparisons[i], evidence.compared[i], evidence.subject)
     }),
   }
@@ -65,6 +64,7 @@ spec fn reports(review: ReviewReply, evidence: Evidence, valuation: Valuation) -
     and review.buyer_luck_in_comparisons.units == reviews.earlier_luck_cents(evidence, valuation)
     and review.buyer_luck.units
       == review.buyer_luck_in_comparisons.units + 100 * (review.underlying_value - sold.price)
+    and review.comparisons.size == 3
     and every i in 0..3 {
       reviews.is_line_of(
         review.comparisons[i],
@@ -79,7 +79,9 @@ spec fn reports(review: ReviewReply, evidence: Evidence, valuation: Valuation) -
 // the totals.
 spec fn lines_add_up(review: ReviewReply, valuation: Valuation) -> Bool {
   (lines, sent) = (review.comparisons, valuation.comparisons)
-  review.poor_adjustments.units == [0, 1, 2].sum(i => sent[i].weight * lines[i].poor_adjustments)
+  lines.size == 3
+    and review.poor_adjustments.units
+      == [0, 1, 2].sum(i => sent[i].weight * lines[i].poor_adjustments)
     and review.market_drift.units == [0, 1, 2].sum(i => sent[i].weight * lines[i].market_drift)
     and review.buyer_luck_in_comparisons.units
       == [0, 1, 2].sum(i => sent[i].weight * lines[i].buyer_luck)
