@@ -1,7 +1,10 @@
 # Notes
 
 ## Open questions
-None.
+- Should `GET /sales/:id` count the open day's valuations? Its ticket counts the whole class's, and
+  doesn't leave that day out. But anyone could then watch the counts to see which three sales a
+  rival has just chosen, which rule 5 forbids. So a valuation counts once its day has closed, even
+  for its own trainee and the mentor. Counting it sooner would mean relaxing rule 5.
 
 ## What must always hold
 1. My valuation rests only on three different sales that were completed before I submitted it.
@@ -25,6 +28,8 @@ None.
     feature.
 13. Each line of my review has three parts that add up to its adjusted price less the house's
     underlying value. By weight, the lines give exactly the review's totals.
+14. A sale that I look up has the same house, price, day and time as it does in the list of sales.
+15. No valuation counts twice for one sale, and none counts for a sale that it doesn't rest on.
 
 ## Other rules
 - There is one town and one class per server, and morning is at midnight UTC for everyone.
@@ -50,6 +55,8 @@ None.
   enough to need the password, a missing or wrong one is refused first.
 - Everyone sees each player's name, points and miss for a closed day. Nobody is sent the tastes,
   or the fair amounts for the four features.
+- A sale's `times_used` and `last_used_day` name nobody. But if only one trainee played a closed
+  day, they show which three sales that trainee chose.
 - Equal scores share a rank, and are listed by name, with capitals before small letters. A day that
   wasn't played earns nothing.
 - An adjustment that's left out is 0. One may be up to $10 million either way, however little sense
