@@ -79,6 +79,7 @@ less one for each 0.01% that it missed by, down to 0.
 | `POST /join`, `POST /login`, `POST /logout`, `GET /me`, `DELETE /me` | Accounts. Every route below needs one |
 | `GET /today`, `GET /days/:day` | A day's house, and once it has sold, its price and underlying value |
 | `GET /sales` | Completed sales, newest first |
+| `GET /sales/:id` | One sale |
 | `GET /market` | Each closed day's `standard_value`, newest first: the underlying value of a house of 120 square meters graded 3, 3, 3 |
 | `PUT /days/:day/valuation` | Submit or replace today's valuation |
 | `GET /days/:day/valuation`, `GET /valuations` | Your own valuations and reviews |

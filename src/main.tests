@@ -92,6 +92,29 @@ test "sales are listed in pages, newest first" with scenarios {
   })
 }
 
+test "every sale can be looked up, and is just as the list gives it" with scenarios {
+  with_server(() => {
+    ann = sign_up("ann")
+    listed = ann.get("/sales?limit=200")
+    for i in 0..180 {
+      expect ann.get("/sales/{180 - i}").body == listed.json_at("items.{i}")
+    }
+
+    expect ann.get("/sales/1").int_at("day") == 1
+  })
+}
+
+test "looking up a sale needs a token, and an id that a sale has" with scenarios {
+  with_server(() => {
+    ann = sign_up("ann")
+    for id in ["0", "-1", "181", "x", "1.5", "9223372036854775807", "9223372036854775808"] {
+      expect ann.get("/sales/{id}").status() == 404
+    }
+
+    for id in ["180", "181", "x"] { expect anonymous().get("/sales/{id}").status() == 401 }
+  })
+}
+
 fn market_in(page: Reply) -> List<days.MarketReply> {
   json.decode_strict<List<days.MarketReply>>(page.json_at("items"))
 }
@@ -791,6 +814,7 @@ test "each route keeps customers apart" with scenarios {
     :shared_reply("GET /ranking"),
     :shared_reply("GET /today"),
     :shared_reply("GET /sales"),
+    :shared("GET /sales/:id"),
     :shared_reply("GET /market"),
   ])
 }

@@ -12,7 +12,7 @@ import ./routes/paging { Wanted }
 import ./routes/rankings
 import ./routes/submissions
 import ./state { State }
-import ./town { DayNumber }
+import ./town { DayNumber, SaleId }
 import ./valuations { Proposal }
 
 type Holds = ProofOnly<Bool>
@@ -39,6 +39,14 @@ pub fn sales(one: State, other: State, wanted: Wanted) -> Holds fails nothing {
   claim result
 
   agree(one, other, it => days.sales_page(it.town, wanted))
+}
+
+// GET /sales/:id
+pub fn sale(one: State, other: State, id: SaleId) -> Holds fails nothing {
+  proved require one.differs_only_in_secrets(other)
+  claim result
+
+  agree(one, other, it => days.sale_lookup(it.town, id))
 }
 
 // GET /market

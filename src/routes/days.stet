@@ -14,6 +14,7 @@ pub fn add_routes(edit router: http.Router<Text>) {
   router.read("GET /today", show_today)
   router.read("GET /days/:day", show_day)
   router.read("GET /sales", list_sales)
+  router.read("GET /sales/:id", show_sale)
   router.read("GET /market", list_market)
   router.write("POST /days/:day/close", close_early)
   router.background(() => {
@@ -57,6 +58,10 @@ pub fn sales_page(town: Town, wanted: Wanted) -> Page<SaleReply> {
   Page(town.latest_sales().page(wanted.from, wanted.limit, (id, sale) => sale_reply(id, sale)))
 }
 
+pub fn sale_lookup(town: Town, id: SaleId) -> SaleReply {
+  sale_reply(id, error.found(town.sale(id)))
+}
+
 pub data MarketReply is Json { day: DayNumber, standard_value: Int }
 
 pub fn market_page(town: Town, wanted: Wanted) -> Page<MarketReply> {
@@ -80,6 +85,8 @@ fn show_day(_: SignedIn<Text>, day: DayNumber) -> DayReply { day_reply(database.
 fn list_sales(_: SignedIn<Text>, request: Request, wanted: Wanted) -> Page<SaleReply> {
   database.read(request, state => sales_page(state.town, wanted))
 }
+
+fn show_sale(_: SignedIn<Text>, id: SaleId) -> SaleReply { sale_lookup(database.state().town, id) }
 
 fn list_market(_: SignedIn<Text>, request: Request, wanted: Wanted) -> Page<MarketReply> {
   database.read(request, state => market_page(state.town, wanted))
