@@ -79,7 +79,7 @@ less one for each 0.01% that it missed by, down to 0.
 | `POST /join`, `POST /login`, `POST /logout`, `GET /me`, `DELETE /me` | Accounts. Every route below needs one |
 | `GET /today`, `GET /days/:day` | A day's house, and once it has sold, its price and underlying value |
 | `GET /sales` | Completed sales, newest first |
-| `GET /sales/:id` | One sale |
+| `GET /sales/:id` | One sale, with how much the class has leaned on it |
 | `GET /market` | Each closed day's `standard_value`, newest first: the underlying value of a house of 120 square meters graded 3, 3, 3 |
 | `PUT /days/:day/valuation` | Submit or replace today's valuation |
 | `GET /days/:day/valuation`, `GET /valuations` | Your own valuations and reviews |
@@ -93,6 +93,20 @@ three. A `role` is `"trainee"` or `"mentor"`.
 
 A list takes `limit`, up to 200, and `from`, which is the previous page's `next`. A ranking takes
 `limit` and `skip`.
+
+### Looking up a sale
+
+    curl 127.0.0.1:8080/sales/180 -H "Authorization: Bearer $TOKEN"
+
+This gives the sale's `id`, `day`, `house`, `price` and `sold_at` as /sales does, and two more
+fields. Every member gets the same reply, and an id that no sale has gets 404.
+
+- `times_used` is how many of the class's valuations have this sale as one of their three
+  comparisons, whatever its weight. A trainee who used it on three days counts three times.
+- `last_used_day` is the latest day that one of those is for, or null if there are none.
+
+A valuation counts once its day has closed, so nobody can see which sales you're using today. One
+that was replaced counts as it now stands, and a trainee who leaves drops out of both fields.
 
 ### Adjusting for the market
 

@@ -72,6 +72,25 @@ pub fn State.closed_valuations(
   @valuations.all().under(trainee_id).before((trainee_id, @town.today())).reversed()
 }
 
+pub data Usage { times: Int, last_day: DayNumber? }
+
+// How much the class has leaned on a sale. Today's valuations are left out, since a count that
+// moved would tell everyone which sales a trainee had just chosen.
+pub fn State.closed_usage(self, sale: SaleId) -> Usage {
+  latest = @closed_uses(sale).reversed().limit(1).keys()
+  Usage { times: @closed_uses(sale).count(), last_day: latest.first().map(((_, day)) => day) }
+}
+
+fn State.closed_uses(
+  self,
+  sale: SaleId,
+) -> store.Iter<Entry, Valuation, store.InMemory, store.ByIndex<(SaleId, DayNumber)>> {
+  from self
+  claim not result.has_started
+
+  @valuations.all_by(it => it.uses).under(sale).before((sale, @town.today()))
+}
+
 // Everything is the same but what the town keeps secret. A new table has to be listed here.
 pub spec fn State.differs_only_in_secrets(self, other: State) -> Bool {
   State { town, trainees, valuations } = self

@@ -97,10 +97,14 @@ test "every sale can be looked up, and is just as the list gives it" with scenar
     ann = sign_up("ann")
     listed = ann.get("/sales?limit=200")
     for i in 0..180 {
-      expect ann.get("/sales/{180 - i}").body == listed.json_at("items.{i}")
+      five_fields = listed.json_at("items.{i}").trim_suffix("}")
+      expect ann.get("/sales/{180 - i}").body
+        == five_fields + `,"times_used":0,"last_used_day":null}`
     }
 
     expect ann.get("/sales/1").int_at("day") == 1
+    expect json.decode<Map<Text, json.RawJson>>(listed.json_at("items.0")).keys()
+      == ["id", "day", "house", "price", "sold_at"]
   })
 }
 
@@ -692,6 +696,81 @@ test "the mentor sees a trainee who keeps misjudging the market, whichever way" 
   })
 }
 
+// A sound proposal that rests on these sales, with weights of 98, 1 and 1.
+fn proposal_using(client: TestClient, ids: [Int; 3]) -> Proposal {
+  prices = ids.map(id => client.get("/sales/{id}").int_at("price"))
+  Proposal {
+    figure: Usd.units(98 * prices[0] + prices[1] + prices[2]),
+    comparisons: [choice(ids[0], 98), choice(ids[1], 1), choice(ids[2], 1)],
+  }
+}
+
+fn use_sales(trainee: TestClient, number: Int, ids: [Int; 3]) {
+  expect submit(trainee, number, proposal_using(trainee, ids)).status() == 200
+}
+
+// A sale's `times_used` and `last_used_day`, as in "2 and 31".
+fn usage_of(client: TestClient, id: Int) -> Text {
+  reply = client.get("/sales/{id}")
+  "{reply.int_at("times_used")} and {reply.json_at("last_used_day")}"
+}
+
+test "a sale's usage follows the class's valuations as they now stand" with scenarios {
+  with_server(() => {
+    (ann, bo, mentor) = (sign_up("ann"), sign_up("bo"), log_in("mentor"))
+    use_sales(ann, 31, [180, 179, 1])
+    use_sales(bo, 31, [180, 178, 2])
+    _ = close_today(mentor)
+    expect usage_of(bo, 180) == "2 and 31"
+    for id in [179, 178, 1, 2] { expect usage_of(bo, id) == "1 and 31" }
+    for id in [177, 181] { expect usage_of(bo, id) == "0 and null" }
+    for id in [180, 179, 178, 177, 181, 1, 2] {
+      for other in [ann, mentor] {
+        expect other.get("/sales/{id}").body == bo.get("/sales/{id}").body
+      }
+    }
+
+    // Ann replaces her valuation, and Bo's is refused.
+    use_sales(ann, 32, [180, 181, 3])
+    use_sales(ann, 32, [179, 181, 4])
+    sound = proposal_using(bo, [177, 178, 2])
+    refused = submit(bo, 32, Proposal { ..sound, figure: sound.figure + 0.01 })
+    expect refused.text_at("error") == "does_not_add_up"
+    _ = close_today(mentor)
+    expect usage_of(bo, 180) == "2 and 31" and usage_of(bo, 179) == "2 and 32"
+    for id in [181, 4] { expect usage_of(bo, id) == "1 and 32" }
+    expect usage_of(bo, 178) == "1 and 31"
+    for id in [3, 177] { expect usage_of(bo, id) == "0 and null" }
+
+    use_sales(ann, 33, [180, 5, 6])
+    _ = close_today(mentor)
+    expect usage_of(bo, 180) == "3 and 33"
+    kill()
+    start([])
+    expect usage_of(bo, 180) == "3 and 33"
+
+    expect ann.delete("/me").status() == 204
+    expect becomes_true(1m, () => bo.get("/days/31/ranking").int_at("players") == 1)
+    for id in [180, 178] { expect usage_of(bo, id) == "1 and 31" }
+    for id in [179, 181] { expect usage_of(bo, id) == "0 and null" }
+  })
+}
+
+test "a valuation counts for nobody until its day has closed" with scenarios {
+  with_server(() => {
+    (ann, bo, mentor) = (sign_up("ann"), sign_up("bo"), log_in("mentor"))
+    use_sales(bo, 31, [180, 178, 2])
+    _ = close_today(mentor)
+    use_sales(ann, 32, [180, 179, 1])
+    for member in [ann, bo, mentor] {
+      expect usage_of(member, 180) == "1 and 31" and usage_of(member, 179) == "0 and null"
+    }
+
+    wait(day)
+    expect usage_of(bo, 180) == "2 and 32" and usage_of(bo, 179) == "1 and 32"
+  })
+}
+
 // Whatever fails, and in whatever order the requests run, an accepted valuation is kept and a
 // refused one isn't.
 test "trainees submit while the mentor closes the day" with scenarios {
@@ -712,6 +791,11 @@ test "trainees submit while the mentor closes the day" with scenarios {
     today = mentor.get("/today").int_at("day")
     if replies[2].end is :status(200) { expect today == 32 }
     expect mentor.get("/sales").int_at("items.0.id") == 6 * (today - 1)
+
+    // Just the valuations that were kept count for their sales, once the day has closed.
+    kept = trainees.count(trainee => trainee.get("/days/31/valuation").status() == 200)
+    expect usage_of(mentor, 180)
+      == if today == 32 and kept > 0 { "{kept} and 31" } else { "0 and null" }
   })
 }
 
@@ -727,6 +811,8 @@ test "nobody else can tell what Ann has submitted today, not even the mentor" wi
       outsiders: [bo, mentor, anonymous()],
       () => submit(ann, 31, sent),
     )
+
+    worlds.also_get(["/sales/180", "/sales/179", "/sales/178"])
   })
 }
 

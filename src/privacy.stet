@@ -46,7 +46,7 @@ pub fn sale(one: State, other: State, id: SaleId) -> Holds fails nothing {
   proved require one.differs_only_in_secrets(other)
   claim result
 
-  agree(one, other, it => days.sale_lookup(it.town, id))
+  agree(one, other, it => days.sale_lookup(it, id))
 }
 
 // GET /market

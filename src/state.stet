@@ -5,7 +5,7 @@ import error
 import random { Rng }
 import server/saved_state { Tx }
 import server/store
-import ./town { DayNumber, Town }
+import ./town { DayNumber, SaleId, Town }
 import ./valuations { Adjustments, Figure, Proposal, Valuation }
 
 pub const mentor_role = 1
@@ -15,10 +15,23 @@ pub data Trainee { name: Text }
 // A trainee's id, and the day that they valued.
 pub type Entry = (Text, DayNumber)
 
+// `uses` finds a valuation by each of its three sales, and then by its day.
+data ValuationIndexes { uses: store.Index<(SaleId, DayNumber)> }
+
+ValuationIndexes is store.Indexes<Entry, Valuation> {
+  fn add_keys(edit self, entry: Entry, valuation: Valuation) {
+    (_, day) = entry
+    [first, second, third] = valuation.comparisons
+    @uses.add((first.sale, day))
+    @uses.add((second.sale, day))
+    @uses.add((third.sale, day))
+  }
+}
+
 pub type State {
   pub readonly town: Town = Town(),
   trainees: store.Table<Text, Trainee> = store.Table(),  // by member id
-  valuations: store.Table<Entry, Valuation> = store.Table(),
+  valuations: store.Table<Entry, Valuation, store.InMemory, ValuationIndexes> = store.Table(),
 }
 
 pub State is store.Tables

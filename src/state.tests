@@ -135,3 +135,42 @@ test "a leaver's rows are deleted, and nobody else's are" {
   state.remove_member(edit tx, "ann")
   expect state.trainees.all().keys() == ["bo"] and state.valuations.all().keys() == [("bo", 31)]
 }
+
+// There are few trainees and sales, so that steps often meet.
+type Who = ann | bo | cy
+type Pick = Int where 0 <= it <= 4
+type Step = value(Who, Pick) | leave(Who) | close
+
+const picked_sales = [1, 2, 10, 179, 180]
+
+test "a sale's usage agrees with a plain count of the closed days' valuations" (steps: List<Step>) {
+  var state = State { town: sample_town() }, rng = random.new(1), today = 31
+  var model = Map<(Text, Int), List<Int>>()
+  for step in steps {
+    match step {
+      :value(who, pick) => {
+        tx = saved_state.fake_tx(who.name, noon)
+        if not state.is_trainee(who.name) { state.enroll(tx, who.name) }
+        ids = [0, 1, 3].map(offset => picked_sales[(pick + offset) % 5])
+        choices = [choice(ids[0], 98), choice(ids[1], 1), choice(ids[2], 1)]
+        _ = state.submit(tx, today, proposal_of(state.town, choices))
+        model[(who.name, today)] = ids
+      }
+      :leave(who) => {
+        var tx = saved_state.fake_tx(who.name, noon)
+        state.remove_member(edit tx, who.name)
+        model.retain(((id, _), _) => id != who.name)
+      }
+      :close => {
+        state.town.close_today(edit rng, noon)
+        today += 1
+      }
+    }
+
+    for sale in picked_sales {
+      days =
+        model.filter_map(((_, day), ids) => if day < today and ids.has(sale) { day } else { none })
+      expect state.closed_usage(sale) == Usage { times: days.size, last_day: days.max() }
+    }
+  }
+}

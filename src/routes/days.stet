@@ -1,12 +1,13 @@
 // The town as every member sees it: each day's house, the record of sales, and how the market has
 // moved. A day closes at midnight, or sooner if the mentor says so.
 import error
+import format
 import json { Json }
 import server/http { Request, Response, SignedIn, Staff }
 import server/jobs
 import server/verbs { Verbs }
 import /src/houses { House }
-import /src/state { database }
+import /src/state { database, State }
 import /src/town { DayNumber, Sale, SaleId, Town }
 import ./paging { Page, Wanted }
 
@@ -58,8 +59,14 @@ pub fn sales_page(town: Town, wanted: Wanted) -> Page<SaleReply> {
   Page(town.latest_sales().page(wanted.from, wanted.limit, (id, sale) => sale_reply(id, sale)))
 }
 
-pub fn sale_lookup(town: Town, id: SaleId) -> SaleReply {
-  sale_reply(id, error.found(town.sale(id)))
+// The sale's own fields are sent beside the other two, and not inside a `sale`.
+pub data SaleLookup { sale: format.Flat<SaleReply>, times_used: Int, last_used_day: DayNumber? }
+pub SaleLookup is Json { writes_null = true }
+
+pub fn sale_lookup(state: State, id: SaleId) -> SaleLookup {
+  sale = sale_reply(id, error.found(state.town.sale(id)))
+  usage = state.closed_usage(id)
+  SaleLookup { sale: format.Flat(sale), times_used: usage.times, last_used_day: usage.last_day }
 }
 
 pub data MarketReply is Json { day: DayNumber, standard_value: Int }
@@ -86,7 +93,7 @@ fn list_sales(_: SignedIn<Text>, request: Request, wanted: Wanted) -> Page<SaleR
   database.read(request, state => sales_page(state.town, wanted))
 }
 
-fn show_sale(_: SignedIn<Text>, id: SaleId) -> SaleReply { sale_lookup(database.state().town, id) }
+fn show_sale(_: SignedIn<Text>, id: SaleId) -> SaleLookup { sale_lookup(database.state(), id) }
 
 fn list_market(_: SignedIn<Text>, request: Request, wanted: Wanted) -> Page<MarketReply> {
   database.read(request, state => market_page(state.town, wanted))
