@@ -56,6 +56,12 @@ fn main() {
     panic("the mentor isn't shown the wildest trainee's bias")
   }
 
+  // Each day's last sale was used by the whole class on the next day, and never again.
+  usage = mentor.get("/sales/354").json()
+  if usage.at("times_used").int() != class_size or usage.at("last_used_day").int() != 60 {
+    panic("a sale's usage is wrong")
+  }
+
   // The season is really on the disk.
   reviews = trainees[0].get("/valuations?limit=200")
   _ = exec.stop(server, :kill, 0s)

@@ -1,0 +1,2 @@
+
+2913327134 35073 13 2 4254
