@@ -146,6 +146,11 @@ function that sells a house saves that value, moved by up to 20% and rounded up 
 buyers stray how far is only tested. /market lists only closed days, each with the standard house's
 value on that day. That it lists them all, newest first, is only tested.
 
+**Looking up a sale.** Just the ids that sales have are found. A lookup and /sales both give the
+saved sale's house, price, day and time. `times_used` counts each valuation from before today that
+rests on the sale, once, and no others. `last_used_day` is the latest of their days, and is null
+just when there are none.
+
 **Reviews:**
 - A review uses the sales that the valuation names, each with its own day's tastes, and the same
   house and underlying value as the day's ranking.
@@ -174,10 +179,12 @@ A rank is one more than the number who did better, on every page and in the call
 **Secrets:**
 - No reply or refusal tells more than the closed days do about today's tastes, today's underlying
   value or where tastes are heading. That's proved in src/privacy.stet, for submitting a valuation
-  and for each of the eleven GET routes that read the game's data.
+  and for each of the twelve GET routes that read the game's data.
 - Looking up an underlying value, a review or a figure for the rankings gives nothing until the day
   has closed. Looking up a trainee's own valuations gives nobody else's, and the mentor's lookup
   gives none that's still open.
+- Submitting or replacing a valuation changes no sale's `times_used` or `last_used_day` while its
+  day is open.
 
 ### Where the proofs stop
 
@@ -205,13 +212,13 @@ library's own way to delete an account skips those rules, so package.stet forbid
   moved opposite ways overnight, and whether or not another trainee has submitted today.
 - What the account routes send, who can call which route, and that a mentor's name has to be
   free and is added only once.
-- That replies show a day, a sale and a valuation's own figures as they were saved, and name the
+- That replies show a day, its sale and a valuation's own figures as they were saved, and name the
   biases that were found.
-- That a trainee's valuations are deleted when they leave, and that everyone but the last mentor can
-  leave, even all at once.
+- That a trainee's valuations are deleted when they leave, and so stop counting for their sales, and
+  that everyone but the last mentor can leave, even all at once.
 - The thresholds for `adjusts_high`, `adjusts_low`, `stale_sales` and `eccentric_sales`, the order
   of a review's biases and of recurring ones, and the mentor's counts for the class.
 - How houses and buyers are drawn, closing at midnight, and paging through lists.
 - That data from an earlier build opens with each `market` at 0, and with the same amounts, points
-  and ranks.
+  and ranks, and that its valuations count for their sales.
 - What survives races, crashes and disk faults.

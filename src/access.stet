@@ -77,18 +77,34 @@ pub data Usage { times: Int, last_day: DayNumber? }
 // How much the class has leaned on a sale. Today's valuations are left out, since a count that
 // moved would tell everyone which sales a trainee had just chosen.
 pub fn State.closed_usage(self, sale: SaleId) -> Usage {
-  latest = @closed_uses(sale).reversed().limit(1).keys()
-  Usage { times: @closed_uses(sale).count(), last_day: latest.first().map(((_, day)) => day) }
+  // The store only promises to count up to 1 << 50.
+  claim result.times
+    == range_list(1, @town.today()).sum(day => min(@uses_on(sale, day).size(), 1 << 50))
+  claim every day in 1..@town.today() {
+    if @uses_on(sale, day).size() > 0 { result.last_day is some(last) and day <= last }
+  }
+
+  claim if result.last_day is some(last) {
+    1 <= last < @town.today() and @uses_on(sale, last).size() > 0
+  }
+
+  var usage = Usage { times: 0, last_day: none }
+  for day in 1..@town.today() {
+    count = @valuations.count_by(it => it.uses, (sale, day))
+    if count > 0 { usage = Usage { times: usage.times + count, last_day: day } }
+  }
+
+  usage
 }
 
-fn State.closed_uses(
-  self,
-  sale: SaleId,
-) -> store.Iter<Entry, Valuation, store.InMemory, store.ByIndex<(SaleId, DayNumber)>> {
-  from self
-  claim not result.has_started
+// A day's valuations that rest on a sale, each once.
+spec fn State.uses_on(self, sale: SaleId, day: DayNumber) -> SpecMap<Entry, Valuation> {
+  claim every id: Text, on: DayNumber {
+    result.has((id, on))
+      == (on == day and @valuations.row((id, on)) is some(valuation) and valuation.rests_on(sale))
+  }
 
-  @valuations.all_by(it => it.uses).under(sale).before((sale, @town.today()))
+  @valuations.rows_with(it => it.uses, (sale, day))
 }
 
 // Everything is the same but what the town keeps secret. A new table has to be listed here.

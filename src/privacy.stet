@@ -147,6 +147,23 @@ pub fn submission(
   proof_only(identical(first, second) and one.differs_only_in_secrets(other))
 }
 
+// Nor does a submission show in any sale's usage, which would give away the trainee's choices.
+pub fn usage_after_submission(
+  edit state: State,
+  tx: Tx,
+  day: DayNumber,
+  proposal: Proposal,
+  id: SaleId,
+) -> Holds fails nothing {
+  proved require state.town.is_valid()
+  claim result
+
+  before = state.closed_usage(id)
+  _ = outcome(() => submissions.save(edit state, tx, day, proposal))
+  after = state.closed_usage(id)
+  proof_only(before == after)
+}
+
 fn agree<T>(one: State, other: State, reply: fn(State) -> T fails error.Error) -> Holds {
   first = outcome(() => reply(one))
   second = outcome(() => reply(other))

@@ -15,11 +15,16 @@ pub data Trainee { name: Text }
 // A trainee's id, and the day that they valued.
 pub type Entry = (Text, DayNumber)
 
-// `uses` finds a valuation by each of its three sales, and then by its day.
+// `uses` finds a day's valuations that rest on a sale.
 data ValuationIndexes { uses: store.Index<(SaleId, DayNumber)> }
 
 ValuationIndexes is store.Indexes<Entry, Valuation> {
   fn add_keys(edit self, entry: Entry, valuation: Valuation) {
+    claim every sale: SaleId, on: DayNumber {
+      @uses.has((sale, on))
+        == ((old @uses).has((sale, on)) or (on == entry.1 and valuation.rests_on(sale)))
+    }
+
     (_, day) = entry
     [first, second, third] = valuation.comparisons
     @uses.add((first.sale, day))

@@ -61,6 +61,10 @@ pub type Valuation {
 
 pub Valuation is store.Row
 
+pub spec fn Valuation.rests_on(self, sale: SaleId) -> Bool {
+  @comparisons[0].sale == sale or @comparisons[1].sale == sale or @comparisons[2].sale == sale
+}
+
 pub type Refusal =
   | not_completed(SaleId)
   | repeated_sale

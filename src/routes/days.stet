@@ -33,6 +33,14 @@ fn sale_reply(id: SaleId, sale: Sale) -> SaleReply {
   SaleReply { id, day: sale.day, house: sale.house, price: sale.price, sold_at: sale.sold_at }
 }
 
+spec fn is_on_record(reply: SaleReply, town: Town) -> Bool {
+  town.sale(reply.id) is some(sale)
+    and reply.day == sale.day
+    and reply.house == sale.house
+    and reply.price == sale.price
+    and reply.sold_at == sale.sold_at
+}
+
 // An open day has `closes_at`, and a closed one has the last two.
 pub data DayReply is Json {
   day: DayNumber,
@@ -56,6 +64,8 @@ pub fn day_reply(town: Town, number: DayNumber) -> DayReply {
 pub fn today_reply(town: Town) -> DayReply { day_reply(town, town.today()) }
 
 pub fn sales_page(town: Town, wanted: Wanted) -> Page<SaleReply> {
+  claim every it in result.items { is_on_record(it, town) }
+
   Page(town.latest_sales().page(wanted.from, wanted.limit, (id, sale) => sale_reply(id, sale)))
 }
 
@@ -64,6 +74,14 @@ pub data SaleLookup { sale: format.Flat<SaleReply>, times_used: Int, last_used_d
 pub SaleLookup is Json { writes_null = true }
 
 pub fn sale_lookup(state: State, id: SaleId) -> SaleLookup {
+  claim succeeds == (state.town.sale(id) is not none)
+  claim if succeeds {
+    result.sale.value.id == id
+      and is_on_record(result.sale.value, state.town)
+      and result.times_used == state.closed_usage(id).times
+      and result.last_used_day == state.closed_usage(id).last_day
+  }
+
   sale = sale_reply(id, error.found(state.town.sale(id)))
   usage = state.closed_usage(id)
   SaleLookup { sale: format.Flat(sale), times_used: usage.times, last_used_day: usage.last_day }
@@ -93,7 +111,9 @@ fn list_sales(_: SignedIn<Text>, request: Request, wanted: Wanted) -> Page<SaleR
   database.read(request, state => sales_page(state.town, wanted))
 }
 
-fn show_sale(_: SignedIn<Text>, id: SaleId) -> SaleLookup { sale_lookup(database.state(), id) }
+fn show_sale(_: SignedIn<Text>, request: Request, id: SaleId) -> SaleLookup {
+  database.read(request, state => sale_lookup(state, id))
+}
 
 fn list_market(_: SignedIn<Text>, request: Request, wanted: Wanted) -> Page<MarketReply> {
   database.read(request, state => market_page(state.town, wanted))
