@@ -50,3 +50,43 @@ The owner has since decided all of these, and NOTES.md has the rules.
    stayed open, due to close in a year, until the mentor closed it. Six sales kept the future date.
 8. **`role` has two forms.** /join and /me send "trainee" or "mentor", and /login sends 0 or 1.
    Making them agree would change /login's reply for any client that reads it now.
+
+## 2027-01-09: review after market adjustments and `GET /sales/:id`
+
+### Tried
+- On the built server: odd ids, days, figures, adjustments, names and JSON, each list's cursor on
+  every other list, and repeated requests with an idempotency key.
+- A 300-day game with replaced valuations, 13 leavers and several kills. A separate model agreed
+  with all 4,303 reviews, line by line and bias by bias, and with both rankings, the mentor's views,
+  /market and the usage of the sales that I sampled each day.
+- 1,000 trainees for 100 days, with ten days closed three times at once as they submitted. Then 300
+  left, and the server was killed while it was deleting their valuations. Each time, the first 180
+  sales' counts were right. The slowest read that I timed took 18 ms.
+- Data from three earlier builds, and going back to the build before `GET /sales/:id` and forward
+  again in the middle of a day. The counts were right.
+- Handing a class over, a second server on the same data, and a log cut in half. The last two
+  refused to start.
+- In scenes: a full disk at midnight and as a trainee left, a power cut for three days, and a clock
+  set back.
+- Five planted slips in a copy: a review for the wrong day, a figure changed on its way to being
+  saved, a bias dropped from a reply, a wrong count for the mentor, and a cursor ignored. Every
+  claim was still proved, so README.md now says more exactly where the proofs stop. I didn't run the
+  tests on that copy.
+
+### Bugs
+None found.
+
+### For the owner to decide
+1. **`times_used` leaves out the open day, though its ticket doesn't.** Two trainees used sale 20,
+   and it showed 0 and null until the day closed. This is NOTES.md's open question. I'd keep it,
+   since a live count would show which sales a rival has just chosen.
+2. **The counts can show which sales a trainee chose on a closed day,** in more cases than the lone
+   player's that NOTES.md names. In a class of three, I read the counts before and after one left,
+   and just that trainee's three sales changed. If two play a day, each can likewise take away their
+   own. No weights, adjustments or reviews show. The alternative is to send the two fields only to
+   the mentor.
+3. **One account is now enough to solve the tastes exactly.** A review's three lines, /market and
+   the day's underlying value give five equations for the five rates. One account's script named
+   today's value to the dollar on 336 of 398 days, and averaged 998 points of 1,000. The last review
+   used five accounts for that. NOTES.md calls this fair study, but that was decided before there
+   were lines or /market. The alternative is to round the lines, or to show them late.
