@@ -130,26 +130,28 @@ listed, so last night's move is missing too.
 
 **Saved data,** for every route and job:
 - Every saved valuation rests on three different sales that were completed before it was submitted,
-  at their real prices, and its adjusted prices add up exactly to its figure. A new one's adjusted
-  prices are all above $0, though an earlier build's may not be. Every valuation that meets those
-  rules, within NOTES.md's limits on amounts, is accepted from a trainee while its day is open, and
-  saved as it was sent. Which refusal any other gets is only tested.
-- Only a trainee can save their own valuation, and only while its day is open. After that, it stays
-  as it is until they leave. Sales, closed days and each day's tastes never change.
+  at their real prices. Its adjusted prices, by weight, add up exactly to its figure. They're all
+  above $0, unless an earlier build saved it.
+- Only you can save your valuation, and only while its day is open. After that, it stays as it is
+  until you leave. Sales, closed days and each day's tastes never change.
 - A closed day's sale is of that day's house, and only today can be open. A sale is made as its day
   closes, and has that time. Only a new town's first thirty days are dated earlier.
 - No taste moves by more than 1% overnight, and nor does a house's value in the same condition. That
   tastes move at all is only tested.
 
+**Submitting.** While a day is open, the function that saves valuations accepts every one from a
+trainee that meets the first rule above and NOTES.md's limits on amounts. It saves it unchanged.
+Which refusal any other gets is only tested.
+
 **Prices.** A house's underlying value is its plot plus each feature at that day's rate. The
 function that sells a house saves that value, moved by up to 20% and rounded up to $100. How often
-buyers stray how far is only tested. /market lists only closed days, each with the standard house's
+buyers are eccentric is only tested. /market lists only closed days, each with the standard house's
 value on that day. That it lists them all, newest first, is only tested.
 
-**Looking up a sale.** Just the ids that sales have are found. A lookup and /sales both give the
-saved sale's house, price, day and time. `times_used` counts each valuation from before today that
-rests on the sale, once, and no others. `last_used_day` is the latest of their days, and is null
-just when there are none.
+**Looking up a sale.** Every sale can be found by its id, and no other id finds one. A lookup and
+/sales both give the saved sale's house, price, day and time. `times_used` is exactly the number of
+saved valuations from before today that rest on the sale. `last_used_day` is the latest of their
+days, or null if there are none.
 
 **Reviews:**
 - A review uses the sales that the valuation names, each with its own day's tastes, and the same
@@ -163,10 +165,10 @@ just when there are none.
 - A review has a line for each comparison, in the order sent, with its own fair market adjustment
   and three parts. They add up to its adjusted price less the underlying value, and by weight the
   lines give exactly the review's totals.
-- `misjudges_market` is found just when the excesses pass both of NOTES.md's thresholds, so never
-  for a trainee who corrected only real drift, or none.
-- A review has a bias about a feature just when the comparisons that made too much of it, or those
-  that made too little, come to more than NOTES.md's allowance. So opposite mistakes can't hide each
+- `misjudges_market` is found just when the parts of `market` that corrected no drift pass both of
+  NOTES.md's thresholds. So it's never found if you corrected only real drift, or left `market` out.
+- A bias about a feature is found just when the comparisons that made too much of it, or those that
+  made too little, come to more than NOTES.md's allowance. So opposite mistakes can't hide each
   other. Whether it's called overvalued, undervalued or inconsistent is only tested.
 - A bias is called recurring, with its count, just when it outnumbers its opposite by three or more.
   Which biases are opposites, and picking the last ten reviews, are only tested.
@@ -177,22 +179,27 @@ thirty closed days. Every trainee who played and hasn't left is listed, best fir
 A rank is one more than the number who did better, on every page and in the caller's own row.
 
 **Secrets:**
-- No reply or refusal tells more than the closed days do about today's tastes, today's underlying
-  value or where tastes are heading. That's proved in src/privacy.stet, for submitting a valuation
-  and for each of the twelve GET routes that read the game's data.
-- Looking up an underlying value, a review or a figure for the rankings gives nothing until the day
-  has closed. Looking up a trainee's own valuations gives nobody else's, and the mentor's lookup
-  gives none that's still open.
+- Submitting a valuation, and the twelve GET routes that read the game's data, tell no more than the
+  closed days do about today's tastes, today's underlying value or where tastes are heading. That
+  includes their refusals, and is proved in src/privacy.stet.
+- A day has no underlying value to show, no reviews and no ranking until it has closed.
+- The functions that fetch your valuations fetch nobody else's, and the mentor's fetches none that's
+  still open.
 - Submitting or replacing a valuation changes no sale's `times_used` or `last_used_day` while its
   day is open.
 
 ### Where the proofs stop
 
-- A proof about a reply covers the function that builds it. That each handler passes that function
-  the real caller and inputs, and sends its result as JSON, is only tested. So is the secrecy of the
-  account routes, of closing a day, and of any route that's missing from src/privacy.stet.
-- The closed days tell a lot. Their tastes are never sent, but a player can solve for them from the
-  underlying values and reviews, and then often name today's value to the dollar (REVIEWS.md).
+- Apart from the rules on saved data, each proof covers the function that works out an answer, and
+  not the whole route. That a route passes on the caller, day and valuation that it was given, and
+  sends the answer unchanged, is only tested. That includes showing you the review for the day that
+  you asked for, listing in it the biases that were found, and showing the mentor their counts.
+- The account routes, closing a day, and any route that's missing from src/privacy.stet aren't
+  proved to keep secrets. That's only tested.
+- The closed days tell a lot (REVIEWS.md). Their tastes are never sent, but one player can solve for
+  them from /market, the underlying values and their own reviews, and then name today's value to the
+  dollar on most days. The sales' counts can also show which sales a trainee chose on a closed day,
+  if few played it or that trainee leaves.
 - Nothing is proved or tested about how long a reply takes, or about predicting the random draws.
 - The proofs say nothing of a request that panics, and take the store library on trust. That each
   closed day has its own house's sale is proved from an empty store, and isn't checked again for
@@ -212,8 +219,7 @@ library's own way to delete an account skips those rules, so package.stet forbid
   moved opposite ways overnight, and whether or not another trainee has submitted today.
 - What the account routes send, who can call which route, and that a mentor's name has to be
   free and is added only once.
-- That replies show a day, its sale and a valuation's own figures as they were saved, and name the
-  biases that were found.
+- That replies show a day, its sale and a valuation's own figures as they were saved.
 - That a trainee's valuations are deleted when they leave, and so stop counting for their sales, and
   that everyone but the last mentor can leave, even all at once.
 - The thresholds for `adjusts_high`, `adjusts_low`, `stale_sales` and `eccentric_sales`, the order
