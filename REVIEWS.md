@@ -90,3 +90,53 @@ None found.
    today's value to the dollar on 336 of 398 days, and averaged 998 points of 1,000. The last review
    used five accounts for that. NOTES.md calls this fair study, but that was decided before there
    were lines or /market. The alternative is to round the lines, or to show them late.
+
+## 2027-01-09: second review, of what the last one left out
+
+### Tried
+- Requests: about 8,000 forged cursors with valid checksums, odd methods and paths, README.md's
+  example valuation, and a body that was still arriving as the day closed or its sender logged out
+  or left. 200 trainees each left as they submitted and the day closed, and none left a row behind.
+- A 3,650-day game with 22,080 sales. No house sold twice within thirty days, and a trainee with a
+  valuation for every day could leave. Then 150 kills during closes and submissions, which lost
+  nothing that had been answered, and 60 during the first start.
+- 10,000 trainees for 31 days. The slowest read took 0.2 s. When 200 asked for /ranking at once, all
+  had it within 7 s, and a submission meanwhile took 11 ms.
+- Each data file removed, emptied, cut or given a flipped bit, and the folder linked, moved, deleted
+  or overwritten while in use. The server gave the same answers, or refused to start or to write,
+  with two exceptions, both logged. A log that's cut short after a kill opens without its last
+  changes, and a missing folder starts a new town unless `DATA_THERE=1` is set.
+- Flooding it with idempotency keys. Members could still log in, play and close the day. With only
+  128 MB of memory, /join then got 503 until a restart, though not with 512 MB.
+- Handing over with a bad name or password. In scenes: closing a minute either side of noon,
+  submitting a minute either side of midnight, forty days with no mentor's help, and a clock at 1970.
+- Twenty copies of one town each closed the same day, and drew different buyers and houses. I didn't
+  try to recover a seed.
+
+### Bugs
+None found.
+
+### For the owner to decide
+1. **A mentor can't be removed, or given a new password.** Restarting with another
+   `MENTOR_PASSWORD` left the old one working, with no warning. After a restart with a new
+   `MENTOR_NAME`, the old mentor could still close the day, and the new one was allowed to leave. So
+   whoever learns a mentor's password can read every review and close days until that account is
+   deleted, which only someone signed in to it can do. An account whose password is forgotten also
+   counts as the class's remaining mentor. The alternative is to let one mentor remove another.
+2. **Opposite mistakes on different days hide each other from the mentor.** A trainee made too much
+   of schools on odd days, and too little on even ones. All ten of their latest reviews had a bias
+   about schools, and the mentor's list of recurring ones had none. That's NOTES.md's rule, but the
+   same mistakes within one valuation do recur, as `inconsistent_schools`. The alternative is to
+   report that when both directions keep appearing.
+3. **README.md's way to adjust for the market is often called a bias on old sales.** A trainee
+   followed it exactly for 3,650 days, with the three most similar sales. Choosing from the last 30
+   days, 5% of their reviews showed `misjudges_market`. Choosing from the last 180, 25% did, and the
+   mentor saw it as recurring on 46% of days. README.md says that it's only an estimate. It could
+   also say that it gets worse with a sale's age.
+4. **A lookup's timing can hint at which sales a crowd is using today.** When 10,000 trainees all
+   chose sales 10, 11 and 12 for the open day, `GET /sales/:id` took about 6 µs longer for 11 and 12.
+   The delay moved when they changed sales. That took 3,000 lookups of each, from the same machine.
+   I couldn't find one rival's choice that way in a class of 2 or 20, so I'd leave it.
+5. **Only A to Z count as capitals in a tie.** Five equal scores were listed as Zed, ann, zoe, Émile
+   and Łukasz, where NOTES.md says "capitals before small letters". Their ranks were right. I'd
+   reword that line.
