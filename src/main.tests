@@ -1,4 +1,5 @@
 // These tests run the real server on a simulated network, disk and clock.
+import arrays
 import json
 import tasks
 import server/access_test { Customer }
@@ -508,6 +509,55 @@ test "the mentor sees a trainee whose mistakes about schools keep canceling out"
 
     expect recurring_biases(mentor).contains(`{"bias":"inconsistent_schools","times":3}`)
     expect mentor.get("/mentor/biases").contains(`{"bias":"inconsistent_schools","trainees":1}`)
+  })
+}
+
+// Adjusts three sales by $100,000 for schools that differ: the right way to overvalue them, or the
+// wrong way to undervalue them. Space takes that back, so each adjusted price stays above $0.
+fn misjudge_schools(trainee: TestClient, overvalues: Bool) {
+  today = trainee.get("/today")
+  schools = today.int_at("house.schools")
+  sales = json.decode<List<days.SaleReply>>(trainee.get("/sales?limit=200").json_at("items"))
+  [a, b, c, ..] =
+    sales.filter(it => (it.house.schools - schools).abs() == 1) else panic("too few are near")
+  dollars = if overvalues { 100_000 } else { -100_000 }
+  comparisons = arrays.map([(a, 50), (b, 25), (c, 25)], ((sale, weight)) => {
+    made = dollars * (schools - sale.house.schools)
+    choice(sale.id, weight, Adjustments { schools: made, space: -made })
+  })
+
+  figure = Usd.units(50 * a.price + 25 * b.price + 25 * c.price)
+  expect submit(trainee, today.int_at("day"), Proposal { figure, comparisons }).status() == 200
+}
+
+// The items of a JSON list that mention schools.
+fn about_schools(list: Str) -> List<Text> {
+  json.decode<List<json.RawJson>>(list)
+    .map(it => json.encode(it))
+    .filter(it => it.contains("schools"))
+}
+
+test "the mentor sees trainees whose mistakes about schools change direction" with scenarios {
+  with_server(() => {
+    mentor = log_in("mentor")
+    trainees = [(sign_up("ann"), "OUOUOUOUOU"), (sign_up("bo"), "OOOOOOUUUU")]
+    for turn in 0..10 {
+      for (trainee, plan) in trainees { misjudge_schools(trainee, plan[turn] == 'O') }
+      _ = close_today(mentor)
+      for (trainee, plan) in trainees {
+        shown = trainee.get("/days/{31 + turn}/valuation").json_at("review.biases")
+        expect about_schools(shown)
+          == [if plan[turn] == 'O' { `"overvalues_schools"` } else { `"undervalues_schools"` }]
+      }
+    }
+
+    for i in 0..2 {
+      expect about_schools(mentor.get("/mentor/trainees").json_at("items.{i}.recurring"))
+        == [`{"bias":"inconsistent_schools","times":10}`]
+    }
+
+    expect about_schools(mentor.get("/mentor/biases").json_at("recurring"))
+      == [`{"bias":"inconsistent_schools","trainees":2}`]
   })
 }
 
