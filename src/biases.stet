@@ -106,7 +106,7 @@ fn excess(comparison: Comparison, past: PastSale, subject: PastSale, feature: Fe
   if fair > 0 { made - fair } else { fair - made }
 }
 
-spec fn Bias.is_about(self, feature: Feature) -> Bool {
+pub spec fn Bias.is_about(self, feature: Feature) -> Bool {
   self == :overvalues(feature) or self == :undervalues(feature) or self == :inconsistent(feature)
 }
 

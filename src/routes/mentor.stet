@@ -4,6 +4,7 @@ import json { Json }
 import server/http { Request, Staff }
 import server/verbs { Verbs }
 import /src/biases { Bias, Recurrence, recent_valuations }
+import /src/houses { Feature }
 import /src/reviews
 import /src/state { database, Entry, State }
 import /src/town { Town }
@@ -58,6 +59,13 @@ fn biases_in(town: Town, row: (Entry, Valuation)) -> List<Bias> {
 
 // `shown` has a list of biases for each review.
 fn Habits.new(shown: [List<Bias>]) -> Habits {
+  // No run of mistakes about a feature is hidden from the mentor, whichever way each one went.
+  claim every feature: Feature {
+    if shown.count(review => review.any(bias => bias.is_about(feature))) >= 5 {
+      any it in result.recurring { it.bias.is_about(feature) }
+    }
+  }
+
   Habits { reviewed: shown.size, recurring: biases.recurring(shown.flat_map(it => it)) }
 }
 

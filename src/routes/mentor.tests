@@ -51,3 +51,38 @@ test "a misjudged market recurs at the third review, and has no opposite" {
     expect tally([found]).recurring == [SharedBias { bias: "misjudges_market", trainees: 1 }]
   }
 }
+
+test "whatever ten reviews show about a feature, the mentor sees what NOTES.md says" {
+  feature = each(Feature.all)
+  over = each(0..=10)
+  under = each(0..=10 - over)
+  mixed = each(0..=10 - over - under)
+  about_it = List.filled(over, Bias.overvalues(feature))
+    + List.filled(under, Bias.undervalues(feature))
+    + List.filled(mixed, Bias.inconsistent(feature))
+
+  // Every review also errs one way or the other about the next feature, and overall.
+  other = Feature.all[(Int(feature) + 1) % 4]
+  shown = List.filled_by(10, i => {
+    var review: List<Bias> = if i < 5 {
+      [:overvalues(other), :adjusts_high]
+    } else {
+      [:undervalues(other), :adjusts_low]
+    }
+
+    if about_it.get(i) is some(bias) { review.push(bias) }
+    review
+  })
+
+  var expected = List<(Text, Int)>()
+  if over - under >= 3 { expected.push(("overvalues_{feature.name}", over)) }
+  if under - over >= 3 { expected.push(("undervalues_{feature.name}", under)) }
+  if mixed >= 3 { expected.push(("inconsistent_{feature.name}", mixed)) }
+  if expected.is_empty() and about_it.size >= 5 {
+    expected.push(("inconsistent_{feature.name}", about_it.size))
+  }
+
+  expected.push(("inconsistent_{other.name}", 10))
+  expect Habits(shown).recurring.map(it => (it.bias.code(), it.times))
+    == expected.sorted_by(((bias, times)) => (-times, bias[..]))
+}
