@@ -30,6 +30,8 @@
     underlying value. By weight, the lines give exactly the review's totals.
 14. A sale that I look up has the same house, price, day and time as it does in the list of sales.
 15. No valuation counts twice for one sale, and none counts for a sale that it doesn't rest on.
+16. If five of my last ten reviews show a bias about a feature, the mentor sees a recurring bias
+    about it.
 
 ## Other rules
 - There is one town and one class per server, and morning is at midnight UTC for everyone.
@@ -76,7 +78,8 @@
 - `adjusts_high` and `adjusts_low` mean poor adjustments of over 2% of the value, `stale_sales`
   uncorrected drift of over 2%, and `eccentric_sales` luck in the comparisons of over 3%.
 - A bias keeps returning if a trainee's last ten reviews show it at least three more times than its
-  opposite.
+  opposite. If none of a feature's three biases does, and five or more of those reviews show any of
+  them, `inconsistent_FEATURE` keeps returning, and its `times` is the number of those reviews.
 - Most buyers pay within 4% of the underlying value, and one in twelve is 8% to 20% off. Prices are
   rounded up to $100.
 - At least thirty days pass between two sales of a house, and its condition may change meanwhile.

@@ -170,8 +170,11 @@ days, or null if there are none.
 - A bias about a feature is found just when the comparisons that made too much of it, or those that
   made too little, come to more than NOTES.md's allowance. So opposite mistakes can't hide each
   other. Whether it's called overvalued, undervalued or inconsistent is only tested.
-- A bias is called recurring, with its count, just when it outnumbers its opposite by three or more.
-  Which biases are opposites, and picking the last ten reviews, are only tested.
+- A bias is called recurring, with its count, when it outnumbers its opposite by three or more. If
+  five reviews show a bias about a feature and none of its three recurs that way,
+  `inconsistent_FEATURE` recurs, with the number of those reviews. Nothing else recurs. So a feature
+  that five of the reviews get wrong always has a recurring bias. Which biases are opposites, and
+  picking the last ten reviews, are only tested.
 
 **Rankings.** A day's score is the figure's distance from the underlying value, and the rankings
 never read a sale. Points follow the formula above, and the overall score is their sum over the last

@@ -561,19 +561,47 @@ test "the mentor sees trainees whose mistakes about schools change direction" wi
   })
 }
 
+// Uses three sales whose schools are like today's, and so shows no bias about them.
+fn judge_schools_fairly(trainee: TestClient) {
+  today = trainee.get("/today")
+  sales = json.decode<List<days.SaleReply>>(trainee.get("/sales?limit=200").json_at("items"))
+  [a, b, c, ..] = sales.filter(it => it.house.schools == today.int_at("house.schools"))
+    else panic("too few are alike")
+  use_sales(trainee, today.int_at("day"), [a.id, b.id, c.id])
+}
+
+test "an inconsistent feature stops recurring once fewer than five of ten reviews show it"
+    with scenarios {
+  with_server(() => {
+    (ann, mentor) = (sign_up("ann"), log_in("mentor"))
+    for turn, letter in "OUOUO------".bytes {
+      if letter == '-' { judge_schools_fairly(ann) } else { misjudge_schools(ann, letter == 'O') }
+      _ = close_today(mentor)
+      expect about_schools(recurring_biases(mentor)).join("")
+        == if 4 <= turn <= 9 { `{"bias":"inconsistent_schools","times":5}` } else { "" }
+    }
+  })
+}
+
 // The biases that keep returning in a trainee's own view of their reviews, by the rule in NOTES.md.
 fn own_habits(trainee: TestClient) -> List<(Text, Int)> {
   reviews = trainee.get("/valuations?limit=10")
-  shown = List
-    .filled_by(reviews.int_at("items.size"), i => {
-      json.decode<List<Text>>(reviews.json_at("items.{i}.review.biases"))
-    })
-    .flat_map(it => it)
+  recent = List.filled_by(reviews.int_at("items.size"), i => {
+    json.decode<List<Text>>(reviews.json_at("items.{i}.review.biases"))
+  })
 
-  Set.of(shown)
+  shown = recent.flat_map(it => it)
+  var habits = Set.of(shown)
     .map(bias => (bias, shown.count(it => it == bias)))
     .filter(((bias, times)) => times - shown.count(it => are_opposites(it, bias)) >= 3)
-    .sorted_by(((bias, times)) => (-times, bias[..]))
+  for feature in ["space", "condition", "quiet", "schools"] {
+    times = recent.count(review => review.any(bias => bias.ends_with(feature)))
+    if times >= 5 and not habits.any(((bias, _)) => bias.ends_with(feature)) {
+      habits.push(("inconsistent_{feature}", times))
+    }
+  }
+
+  habits.sorted_by(((bias, times)) => (-times, bias[..]))
 }
 
 fn are_opposites(one: Str, other: Str) -> Bool {

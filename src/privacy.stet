@@ -11,9 +11,9 @@ import ./routes/mentor
 import ./routes/paging { Wanted }
 import ./routes/rankings
 import ./routes/submissions
-import ./state { State }
-import ./town { DayNumber, SaleId }
-import ./valuations { Proposal }
+import ./state { Entry, State }
+import ./town { DayNumber, SaleId, Town }
+import ./valuations { Proposal, Valuation }
 
 type Holds = ProofOnly<Bool>
 
@@ -103,6 +103,7 @@ pub fn class_biases(one: State, other: State, staff: Staff<Text>) -> Holds fails
   proved require one.differs_only_in_secrets(other)
   claim result
 
+  proof biases_agree(one.town, other.town)
   agree(one, other, it => mentor.class_reply(it, staff))
 }
 
@@ -112,7 +113,15 @@ pub fn trainees(one: State, other: State, staff: Staff<Text>, wanted: Wanted) ->
   proved require one.differs_only_in_secrets(other)
   claim result
 
+  proof biases_agree(one.town, other.town)
   agree(one, other, it => mentor.trainees_page(it, staff, wanted))
+}
+
+proof fn biases_agree(one: Town, other: Town) {
+  require one.differs_only_in_secrets(other)
+  claim every row: (Entry, Valuation) {
+    identical(mentor.biases_in(one, row), mentor.biases_in(other, row))
+  }
 }
 
 // GET /mentor/trainees/:id/valuations

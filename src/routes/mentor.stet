@@ -51,7 +51,7 @@ fn recent_of(state: State, mentor: Staff<Text>, trainee_id: Str) -> List<(Entry,
   state.closed_valuations(mentor, trainee_id).limit(recent_valuations).to_list()
 }
 
-fn biases_in(town: Town, row: (Entry, Valuation)) -> List<Bias> {
+pub fn biases_in(town: Town, row: (Entry, Valuation)) -> List<Bias> {
   ((_, day), valuation) = row
   evidence = reviews.gather(town, day, valuation) else panic("its day has closed")
   biases.shown_by(valuation, evidence)
@@ -66,7 +66,7 @@ fn Habits.new(shown: [List<Bias>]) -> Habits {
     }
   }
 
-  Habits { reviewed: shown.size, recurring: biases.recurring(shown.flat_map(it => it)) }
+  Habits { reviewed: shown.size, recurring: biases.recurring(shown) }
 }
 
 pub data SharedBias { bias: Text, trainees: Int }
