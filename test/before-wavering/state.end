@@ -1,0 +1,2 @@
+
+2970672842 108206 40 2 4254

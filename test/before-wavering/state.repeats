@@ -1,0 +1,1 @@
+{-"ם״9‘½(—‡€«B¢~|‎ן־.«cˆו¬׳דרֿ˜)
