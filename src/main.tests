@@ -181,10 +181,13 @@ test "only the mentor closes a day early" with scenarios {
   })
 }
 
+// `path` is /join or /login.
+fn send_password(path: Str, name: Str, password: Str) -> Reply {
+  anonymous().post(path, json.object().put("name", name).put("password", password).finish())
+}
+
 fn login_status(name: Str, password: Str) -> Int {
-  anonymous()
-    .post("/login", json.object().put("name", name).put("password", password).finish())
-    .status()
+  send_password("/login", name, password).status()
 }
 
 test "logging in sends what joining does, with the role as a word" with scenarios {
@@ -1056,6 +1059,40 @@ test "whatever fails as two mentors leave, one is kept" with scenarios {
     mentors = [log_in("mentor"), add_mentor("deputy")]
     _ = simulate(() => tasks.map_index(2, i => mentors[i].delete("/me")))
     expect mentors.any(mentor => mentor.get("/mentor/biases").status() == 200)
+  })
+}
+
+test "a mentor gets a new password from MENTOR_RESET, and not from an ordinary restart"
+    with scenarios {
+  with_server(() => {
+    sessions = [log_in("mentor"), log_in("mentor")]
+    others = [("second", add_mentor("second")), ("ann", sign_up("ann"))]
+    id = sessions[0].get("/me").text_at("id")
+
+    start(["MENTOR_NAME=mentor", "MENTOR_PASSWORD=the second password"])
+    for session in sessions { expect session.get("/me").status() == 200 }
+    for (_, session) in others { expect session.get("/me").status() == 200 }
+    expect login_status("mentor", "mentor password") == 200
+    expect login_status("mentor", "the second password") == 401
+
+    start(["MENTOR_RESET=1"])
+    expect login_status("mentor", "mentor password") == 401
+    for session in sessions {
+      expect session.get("/me").status() == 401
+      expect session.post("/days/31/close", "").status() == 401
+    }
+
+    renewed = send_password("/login", "mentor", "the second password")
+    expect renewed.text_at("id") == id and renewed.text_at("role") == "mentor"
+    for (name, session) in others {
+      expect session.get("/me").status() == 200 and login_status(name, "{name} password") == 200
+    }
+
+    kill()
+    start(["MENTOR_RESET="])
+    expect as_user("mentor").with_login(renewed).get("/mentor/biases").status() == 200
+    expect login_status("mentor", "the second password") == 200
+    expect login_status("mentor", "mentor password") == 401
   })
 }
 
