@@ -1096,6 +1096,99 @@ test "a mentor gets a new password from MENTOR_RESET, and not from an ordinary r
   })
 }
 
+fn reset(name: Str, password: Str) {
+  start(["MENTOR_RESET=1", "MENTOR_NAME={name}", "MENTOR_PASSWORD={password}"])
+}
+
+fn restart(password: Str = "mentor password") {
+  start(["MENTOR_RESET=", "MENTOR_NAME=mentor", "MENTOR_PASSWORD={password}"])
+}
+
+// Returns why the server wouldn't start, and then starts it in the ordinary way.
+fn refused_reset(name: Str, password: Str) -> Text {
+  scenarios.send_sigterm()
+  server =
+    scenarios.start_command("MENTOR_RESET=1 MENTOR_NAME='{name}' MENTOR_PASSWORD='{password}'")
+  expect server.wait_for_exit(1m) == 2 and server.stdout() == ""
+  restart()
+  server.stderr()
+}
+
+type Person = mentor | second | ann
+type Secret = first | other | too_short
+type AccountStep = reset(Person, Secret) | restart(Secret) | crash | leave(Person) | join(Person)
+type AccountSteps = List<AccountStep> where it.size <= 8
+
+fn password_of(person: Person, secret: Secret) -> Text {
+  match secret {
+    :first => "{person.name} password"
+    :other => "the other password"
+    :too_short => "x"
+  }
+}
+
+data Account { profile: Text, is_mentor: Bool, secret: Secret = :first, sessions: List<TestClient> }
+
+fn Account.new(session: TestClient, is_mentor: Bool) -> Account {
+  Account { profile: session.get("/me").body, is_mentor, sessions: [session] }
+}
+
+test "an account opens only to its latest password, and to the tokens given since" (
+  steps: AccountSteps,
+) with scenarios {
+  set_time_limit(2m)
+  with_server(() => {
+    var accounts = Map<Person, Account>(), ended = List<TestClient>()
+    accounts[:mentor] = Account(log_in("mentor"), true)
+    accounts[:second] = Account(add_mentor("second"), true)
+    accounts[:ann] = Account(sign_up("ann"), false)
+    for step in steps {
+      match step {
+        :reset(person, secret) => {
+          if edit accounts.get(person) is some(account)
+              and account.is_mentor
+              and secret != :too_short {
+            reset(person.name, password_of(person, secret))
+            account.secret = secret
+            ended.append(replace(edit account.sessions, []))
+          } else {
+            _ = refused_reset(person.name, password_of(person, secret))
+          }
+        }
+        :restart(secret) => restart(password_of(:mentor, secret))
+        :crash => {
+          scenarios.power_loss()
+          restart()
+        }
+        :leave(person) => if accounts.get(person)?.sessions.last() is some(session) {
+          is_last = accounts.all((other, it) => it.is_mentor == (other == person))
+          expect session.delete("/me").status() == if is_last { 409 } else { 204 }
+          if not is_last { ended.append(accounts.swap_remove(person)?.sessions else []) }
+        }
+        :join(person) => if not accounts.has(person) {
+          accounts[person] = Account(sign_up(person.name), false)
+        }
+      }
+
+      for person in Person.all {
+        for secret in [Secret.first, :other] {
+          reply = send_password("/login", person.name, password_of(person, secret))
+          if edit accounts.get(person) is some(account) and account.secret == secret {
+            account.sessions.push(as_user(person.name).with_login(reply))
+          } else {
+            expect reply.status() == 401
+          }
+        }
+      }
+
+      for session in ended { expect session.get("/me").status() == 401 }
+      for _, account in accounts {
+        for session in account.sessions { expect session.get("/me").body == account.profile }
+      }
+    }
+  })
+}
+
 // This was saved by the last build that had no `market`. Ann and Bo valued day 31, which has
 // closed, and Ann has valued day 32.
 const data_before_market = embed "../test/before-market/"
