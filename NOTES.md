@@ -32,6 +32,8 @@
 15. No valuation counts twice for one sale, and none counts for a sale that it doesn't rest on.
 16. If five of my last ten reviews show a bias about a feature, the mentor sees a recurring bias
     about it.
+17. After a reset, that mentor's earlier password, if different, and earlier tokens open nothing.
+18. A reset never changes a trainee's account, or makes anyone a mentor.
 
 ## Other rules
 - There is one town and one class per server, and morning is at midnight UTC for everyone.
@@ -53,6 +55,8 @@
   The open day keeps its deadline, however far off that is, unless the mentor closes it.
 - The mentor can't play, and sees a valuation only once its day has closed.
 - A mentor's name has to be one that no member has, and the settings add it only once.
+- `MENTOR_RESET` is on for 1, true, yes or on, and off for 0, false, no, off or nothing. A value
+  that's neither stops the start. A reset finds its mentor as /login does, whatever the name's case.
 - The last mentor's `DELETE /me` gets 409 `last_mentor`, and changes nothing. If the session is old
   enough to need the password, a missing or wrong one is refused first.
 - Everyone sees each player's name, points and miss for a closed day. Nobody is sent the tastes,

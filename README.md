@@ -25,6 +25,35 @@ The last mentor can't leave: `DELETE /me` gets 409 `last_mentor`. So add the nex
 3. The old mentor sends `DELETE /me`, with `{"password": "…"}` if they logged in over ten minutes
    ago. Until then, the class has both.
 
+### Resetting a mentor's password
+
+Changing `MENTOR_PASSWORD` alone changes nothing: the old password and its tokens go on working. No
+route resets a password either. If one has leaked or been forgotten:
+
+1. Stop the server, and start it on the same data with `MENTOR_RESET=1` as well.
+
+       MENTOR_RESET=1 MENTOR_NAME=mentor MENTOR_PASSWORD='a new long one' tmp/main
+
+   Before any request is answered, that mentor gets the new password and all of their sessions end.
+   They keep their id and role, and nobody else is affected.
+2. Log in with the new password.
+3. Take `MENTOR_RESET` out of the settings. Every start that has it ends their sessions again.
+
+If the name is missing or isn't a mentor's, or the password is missing or is one that /join would
+refuse, the server says why and exits with 2. It then adds and changes no account.
+
+### Removing a mentor who has gone
+
+1. If they're the only mentor, add the next one first, as in "Handing a class over".
+2. Reset their password, with their name in `MENTOR_NAME`.
+3. Log in as them, and leave within ten minutes.
+
+       curl 127.0.0.1:8080/login --json '{"name": "mentor", "password": "a new long one"}'
+       curl -X DELETE 127.0.0.1:8080/me -H "Authorization: Bearer $THEIR_TOKEN"
+
+4. Take `MENTOR_RESET` out of the settings, or the server won't start again, since that name is no
+   longer a mentor's.
+
 ## Playing a day
 
 Join, and use the token in the reply to see today's house and the record of sales. Space is in
@@ -191,6 +220,10 @@ A rank is one more than the number who did better, on every page and in the call
 - Submitting or replacing a valuation changes no sale's `times_used` or `last_used_day` while its
   day is open.
 
+**Resets.** A reset sets a password only for the member that the library finds under the given name,
+and only if they're a mentor. No route calls the function that sets it, and package.stet forbids the
+one that changes a role. That the old password and tokens then stop working is only tested.
+
 ### Where the proofs stop
 
 - Apart from the rules on saved data, each proof covers the function that works out an answer, and
@@ -222,6 +255,8 @@ library's own way to delete an account skips those rules, so package.stet forbid
   moved opposite ways overnight, and whether or not another trainee has submitted today.
 - What the account routes send, who can call which route, and that a mentor's name has to be
   free and is added only once.
+- That a reset keeps the mentor's id and role, leaves everyone else alone, and takes just the
+  passwords that /join does, and that a refused one changes no account.
 - That replies show a day, its sale and a valuation's own figures as they were saved.
 - That a trainee's valuations are deleted when they leave, and so stop counting for their sales, and
   that everyone but the last mentor can leave, even all at once.

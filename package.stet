@@ -12,3 +12,7 @@ limits src/main.stet
   nobody may use members.delete_account
   // These send the library's own record of a member, whose role is a number. Send a Profile.
   nobody may use members.log_in_by_name, members.sign_up_by_name, members.Member.to_response
+  // A password is reset only as the server starts, and nobody's role ever changes.
+  only src/main may use src/mentor_reset.stet
+  only src/mentor_reset may use members.set_password, members.allowed_by_app
+  nobody may use members.set_role

@@ -10,6 +10,7 @@ import server/http
 import server/members
 import server/rules
 import server/saved_state
+import ./mentor_reset
 import ./privacy
 import ./routes/accounts
 import ./routes/days
@@ -19,6 +20,8 @@ import ./routes/submissions
 import ./state { database, mentor_role }
 
 fn add_routes(edit router: http.Router<Text>) {
+  claim never uses members.set_password  // No route resets a password.
+
   accounts.add_routes(edit router)
   days.add_routes(edit router)
   submissions.add_routes(edit router)
@@ -32,7 +35,7 @@ fn sign_in(request: http.SignInRequest) -> auth.SignIn<Text> {
 }
 
 // HOSTS lists the names that the server answers to, and DATA is the folder for its data.
-// MENTOR_NAME and MENTOR_PASSWORD add a mentor.
+// MENTOR_NAME and MENTOR_PASSWORD add a mentor, or with MENTOR_RESET=1, give one a new password.
 fn main() {
   system.private_file_modes()  // so that this machine's other users can't read what it saves
   host = settings.host("HOST") else "127.0.0.1"
@@ -42,8 +45,14 @@ fn main() {
 
   // Check the settings first, since opening the data may upgrade it, and that can't be undone.
   http_config.validate(host)
+  wanted_reset = mentor_reset.from_settings()
   with saved_state.Store = database.open() {
-    members.add_admin_from_env("MENTOR_NAME", "MENTOR_PASSWORD", database, mentor_role)
+    if wanted_reset is some(reset) {
+      reset.apply()
+    } else {
+      members.add_admin_from_env("MENTOR_NAME", "MENTOR_PASSWORD", database, mentor_role)
+    }
+
     database.change(rules.no_caller(), (state, tx) => state.found_town(tx))
     cores.each(config.core_count(port), _ => {
       http.serve(

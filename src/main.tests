@@ -1114,6 +1114,72 @@ fn refused_reset(name: Str, password: Str) -> Text {
   server.stderr()
 }
 
+test "a reset that can't be done says why, and changes no account" with scenarios {
+  with_server(() => {
+    everyone = [("mentor", log_in("mentor")), ("ann", sign_up("ann"))]
+    for (name, password, why) in [
+      ("ann", "the second password", "MENTOR_NAME: no mentor has that name"),
+      ("nobody", "the second password", "MENTOR_NAME: no mentor has that name"),
+      ("", "the second password", "MENTOR_NAME: a reset needs it"),
+      ("mentor", "x", "MENTOR_PASSWORD: the password is too short"),
+      ("mentor", "", "MENTOR_PASSWORD: a reset needs it"),
+    ] {
+      expect refused_reset(name, password).contains(why)
+      for (member, session) in everyone {
+        expect session.get("/me").status() == 200
+        expect log_in(member).get("/me").text_at("role")
+          == if member == "ann" { "trainee" } else { "mentor" }
+      }
+
+      for member in ["mentor", "ann", "nobody"] {
+        expect login_status(member, "the second password") == 401
+      }
+    }
+  })
+}
+
+test "a trainee who took a former mentor's name isn't reset" with scenarios {
+  with_server(() => {
+    _ = add_mentor("second")
+    expect log_in("mentor").delete("/me").status() == 204
+    expect send_password("/join", "mentor", "a password of my own").status() == 201
+    expect refused_reset("mentor", "mentor password").contains("no mentor has that name")
+    expect send_password("/login", "mentor", "a password of my own").text_at("role") == "trainee"
+    expect login_status("mentor", "mentor password") == 401
+  })
+}
+
+test "a reset takes just the passwords that /join takes" with scenarios {
+  (password, is_fine) = each(
+    ("seven 7", false),
+    ("eight 88", true),
+    ("iloveyou", false),
+    ("Émilienne", false),
+    (" e\u{301}MILIENNE ", false),
+    ("Émilienne!", true),
+    (" with spaces and \u{e9} ", true),
+    ("ab".repeat(2_048), true),
+    ("ab".repeat(2_048) + "c", false),
+  )
+
+  with_server(() => {
+    joined = send_password("/join", "Émilienne", password)
+    expect joined.status() == if is_fine { 201 } else { 400 }
+    if is_fine {
+      expect as_user("her").with_login(joined).delete("/me").status() == 204
+    }
+
+    start(["MENTOR_NAME=Émilienne", "MENTOR_PASSWORD=the first password"])
+    if is_fine {
+      reset("Émilienne", password)
+    } else {
+      expect refused_reset("Émilienne", password).contains("MENTOR_PASSWORD: ")
+    }
+
+    expect login_status("Émilienne", if is_fine { password } else { "the first password" }) == 200
+  })
+}
+
 type Person = mentor | second | ann
 type Secret = first | other | too_short
 type AccountStep = reset(Person, Secret) | restart(Secret) | crash | leave(Person) | join(Person)
