@@ -1180,6 +1180,79 @@ test "a reset takes just the passwords that /join takes" with scenarios {
   })
 }
 
+test "every start that has MENTOR_RESET ends the mentor's sessions, and no other does"
+    with scenarios {
+  with_server(() => {
+    reset(each("mentor", "Mentor"), "mentor password")
+    session = log_in("mentor")
+    start([])
+    expect session.get("/me").status() == 401
+
+    later = log_in("mentor")
+    start(["MENTOR_RESET=0"])
+    expect later.get("/me").status() == 200
+  })
+}
+
+test "a reset doesn't add the first mentor" with scenarios {
+  scenarios.run(main, () => {
+    scenarios.send_sigterm()
+    command = "MENTOR_RESET=1 MENTOR_NAME=mentor MENTOR_PASSWORD='mentor password'"
+    expect scenarios.run_command(command).exit_code == 2
+    start([])
+    expect login_status("mentor", "mentor password") == 401
+  })
+}
+
+test "repeating a request from before a reset opens nothing" with scenarios {
+  with_server(() => {
+    thief = anonymous().with_header("idempotency-key", "first")
+    login = "name=mentor&password=mentor+password"
+    session = as_user("thief")
+      .with_login(thief.post("/login", login, :form))
+      .with_header("idempotency-key", "second")
+    expect session.post("/days/31/close", "").status() == 200
+
+    reset("mentor", "the second password")
+    expect thief.post("/login", login, :form).status() == 401
+    expect session.post("/days/31/close", "").status() == 401
+  })
+}
+
+test "whatever fails during a reset, the old token is never answered again" with scenarios {
+  with_server(() => {
+    (mentor, ann) = (log_in("mentor"), sign_up("ann"))
+    answer = simulate(() => {
+      reset("mentor", "the second password")
+      mentor.get("/me")
+    })
+
+    expect answer.end is not :status(200)
+    scenarios.power_loss()
+    restart()
+    expect mentor.get("/me").status() == 401 and login_status("mentor", "mentor password") == 401
+    expect login_status("mentor", "the second password") == 200
+    expect ann.get("/me").status() == 200
+  })
+}
+
+test "a mentor who has gone can be removed by README.md's steps" with scenarios {
+  with_server(() => {
+    (gone, second) = (log_in("mentor"), add_mentor("second"))
+    reset("mentor", "the second password")
+    as_them = as_user("second").with_login(send_password("/login", "mentor", "the second password"))
+    expect as_them.delete("/me").status() == 204
+
+    restart()
+    expect gone.get("/me").status() == 401
+    for password in ["mentor password", "the second password"] {
+      expect login_status("mentor", password) == 401
+    }
+
+    expect second.delete("/me").text_at("error") == "last_mentor"
+  })
+}
+
 type Person = mentor | second | ann
 type Secret = first | other | too_short
 type AccountStep = reset(Person, Secret) | restart(Secret) | crash | leave(Person) | join(Person)
