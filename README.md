@@ -153,6 +153,11 @@ That's only an estimate, since houses don't all move alike. If buyers have come 
 schools, a house near good ones has gained more than the standard house. The open day is never
 listed, so last night's move is missing too.
 
+The estimate gets worse with a sale's age, and on old sales it can earn you `misjudges_market` even
+if you follow it exactly. So prefer recent sales. In three towns, choosing the most similar sales of
+the last 180 days showed that bias in 16% to 34% of reviews. Choosing from the last 30 days it was
+4% to 9%, and from the last ten, about none.
+
 ## What's proved, and what's tested
 
 ### Proved
