@@ -63,8 +63,8 @@
   or the fair amounts for the four features.
 - A sale's `times_used` and `last_used_day` name nobody. But if only one trainee played a closed
   day, they show which three sales that trainee chose.
-- Equal scores share a rank, and are listed by name, with capitals before small letters. A day that
-  wasn't played earns nothing.
+- Equal scores share a rank, and are listed by name. Names go by Unicode code point, as in Zed, ann,
+  zoe, Émile, Łukasz. A day that wasn't played earns nothing.
 - An adjustment that's left out is 0. One may be up to $10 million either way, however little sense
   it makes, and a figure has to be above 0. Each weight is at least 1.
 - An adjusted price of $0 or less gets 422 `adjusted_price_too_low`, which names the first such sale

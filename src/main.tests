@@ -396,6 +396,22 @@ test "ties share a rank, and a ranking has the caller's row on any page" with sc
   })
 }
 
+test "equal scores are listed by their names' Unicode code points" with scenarios {
+  with_server(() => {
+    mentor = log_in("mentor")
+    for name in ["zoe", "Łukasz", "ann", "Émile", "Zed"] {
+      state_figure(as_user(name).with_login(send_password("/join", name, "a long one")), 400_000)
+    }
+
+    _ = close_today(mentor)
+    for path in ["/days/31/ranking", "/ranking"] {
+      rows = json.decode<rankings.Ranking>(mentor.get(path).body).items
+      expect rows.map(it => it.name) == ["Zed", "ann", "zoe", "Émile", "Łukasz"]
+      expect rows.all(it => it.rank == 1)
+    }
+  })
+}
+
 test "the overall ranking adds up the points of the last thirty closed days" with scenarios {
   with_server(() => {
     (ann, bo, mentor) = (sign_up("ann"), sign_up("bo"), log_in("mentor"))
