@@ -1,11 +1,5 @@
 # Notes
 
-## Open questions
-- Should `GET /sales/:id` count the open day's valuations? Its ticket counts the whole class's, and
-  doesn't leave that day out. But anyone could then watch the counts to see which three sales a
-  rival has just chosen, which rule 5 forbids. So a valuation counts once its day has closed, even
-  for its own trainee and the mentor. Counting it sooner would mean relaxing rule 5.
-
 ## What must always hold
 1. My valuation rests only on three different sales that were completed before I submitted it.
 2. My adjusted prices add up exactly to the figure that I stated.
@@ -48,7 +42,7 @@
 - SPEC.md's "one eccentric buyer" is the buyer of the day's house. Past prices are what buyers
   really paid, and choosing sound comparisons is the trainee's job, so an odd one does cost points.
 - A closed day's underlying value and reviews are prompt and exact. Working out past tastes from
-  them is fair study, even though it can often give today's value to the dollar.
+  them is fair study, even from one account, though it can often give today's value to the dollar.
 - A day closes at the first midnight that's at least twelve hours after it opened.
 - The town waits while the server is down. The overdue day closes, and no others are skipped.
 - If the clock is set back, a sale that's dated in the future can't be used until its time comes.
@@ -61,8 +55,11 @@
   enough to need the password, a missing or wrong one is refused first.
 - Everyone sees each player's name, points and miss for a closed day. Nobody is sent the tastes,
   or the fair amounts for the four features.
-- A sale's `times_used` and `last_used_day` name nobody. But if only one trainee played a closed
-  day, they show which three sales that trainee chose.
+- A valuation counts for `GET /sales/:id` only once its day has closed, even for its own trainee and
+  the mentor. A live count would show which sales a rival has just chosen, which rule 5 forbids.
+- A sale's `times_used` and `last_used_day` name nobody. But they may give away which sales a
+  trainee chose on a closed day, when few played it or someone leaves.
+- No rule covers how long a reply takes.
 - Equal scores share a rank, and are listed by name. Names go by Unicode code point, as in Zed, ann,
   zoe, Émile, Łukasz. A day that wasn't played earns nothing.
 - An adjustment that's left out is 0. One may be up to $10 million either way, however little sense

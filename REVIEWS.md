@@ -77,6 +77,8 @@ The owner has since decided all of these, and NOTES.md has the rules.
 None found.
 
 ### For the owner to decide
+The owner has since decided all of these, and NOTES.md and README.md have the rules.
+
 1. **`times_used` leaves out the open day, though its ticket doesn't.** Two trainees used sale 20,
    and it showed 0 and null until the day closed. This is NOTES.md's open question. I'd keep it,
    since a live count would show which sales a rival has just chosen.
@@ -117,6 +119,8 @@ None found.
 None found.
 
 ### For the owner to decide
+The owner has since decided all of these, and NOTES.md and README.md have the rules.
+
 1. **A mentor can't be removed, or given a new password.** Restarting with another
    `MENTOR_PASSWORD` left the old one working, with no warning. After a restart with a new
    `MENTOR_NAME`, the old mentor could still close the day, and the new one was allowed to leave. So
