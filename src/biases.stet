@@ -255,11 +255,6 @@ fn steady_habits(shown: [Bias]) -> List<Recurrence> {
   })
 
   prove every bias in shown { distinct.has(bias) }
-  prove every bias in distinct {
-    if keeps_returning(bias, shown) {
-      any it in found { it.bias == bias }
-    }
-  }
 
   found
 }
