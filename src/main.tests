@@ -1,5 +1,4 @@
 // These tests run the real server on a simulated network, disk and clock.
-import arrays
 import json
 import tasks
 import server/access_test { Customer }
@@ -540,13 +539,17 @@ fn misjudge_schools(trainee: TestClient, overvalues: Bool) {
   [a, b, c, ..] =
     sales.filter(it => (it.house.schools - schools).abs() == 1) else panic("too few are near")
   dollars = if overvalues { 100_000 } else { -100_000 }
-  comparisons = arrays.map([(a, 50), (b, 25), (c, 25)], ((sale, weight)) => {
+  comparisons = [(a, 50), (b, 25), (c, 25)].map(((sale, weight)) => {
     made = dollars * (schools - sale.house.schools)
     choice(sale.id, weight, Adjustments { schools: made, space: -made })
   })
 
-  figure = Usd.units(50 * a.price + 25 * b.price + 25 * c.price)
-  expect submit(trainee, today.int_at("day"), Proposal { figure, comparisons }).status() == 200
+  sent = Proposal {
+    figure: Usd.units(50 * a.price + 25 * b.price + 25 * c.price),
+    comparisons: [comparisons[0], comparisons[1], comparisons[2]],
+  }
+
+  expect submit(trainee, today.int_at("day"), sent).status() == 200
 }
 
 // The items of a JSON list that mention schools.
