@@ -4,27 +4,17 @@ import tasks
 import server/access_test { Customer }
 import server/request_search
 import server/scenarios {
-  Reply, TestClient, anonymous, as_user, becomes_true, day, kill, move_clock, start, wait,
+  BodyType, Reply, TestClient, anonymous, as_user, becomes_true, day, kill, move_clock, wait,
 }
 import server/two_worlds
 import ./samples { choice }
+import ./scenes/helpers {
+  add_mentor, log_in, login_status, refused_restart, restart, send_password, sign_up, with_server,
+}
 import ./tastes { Rate, Tastes }
 import ./town { secret_value }
 import ./state { State, set_fashion }
 import ./valuations { Adjustments, Choice, Proposal, Usd }
-
-fn with_server(scenario: fn()) {
-  scenarios.run(main, settings: ["MENTOR_NAME=mentor", "MENTOR_PASSWORD=mentor password"], scenario)
-}
-
-fn sign_up(name: Str) -> TestClient {
-  as_user(name).with_login(anonymous().post("/join", "name={name}&password={name}+password", :form))
-}
-
-fn log_in(name: Str) -> TestClient {
-  as_user(name)
-    .with_login(anonymous().post("/login", "name={name}&password={name}+password", :form))
-}
 
 // A sound proposal that rests on the three latest sales, and adds `dollars` to each for its space.
 fn proposal(client: TestClient, dollars: Int = 0) -> Proposal {
@@ -58,7 +48,7 @@ test "a trainee's place survives a crash" with scenarios {
   with_server(() => {
     ann = sign_up("ann")
     kill()
-    start([])
+    restart()
     expect ann.get("/me").text_at("name") == "ann"
     expect anonymous().get("/me").status() == 401
   })
@@ -76,7 +66,7 @@ test "the town is founded once, and hides the value of today's house" with scena
 
     sales = ann.get("/sales?limit=200").body
     kill()
-    start([])
+    restart()
     expect ann.get("/today").body == today.body and ann.get("/sales?limit=200").body == sales
   })
 }
@@ -161,7 +151,7 @@ test "nobody misses a day while the server is down" with scenarios {
     ann = sign_up("ann")
     kill()
     move_clock(day * 7)
-    start([])
+    restart()
     wait(1m)
     expect ann.get("/today").int_at("day") == 32
   })
@@ -180,20 +170,12 @@ test "only the mentor closes a day early" with scenarios {
   })
 }
 
-// `path` is /join or /login.
-fn send_password(path: Str, name: Str, password: Str) -> Reply {
-  anonymous().post(path, json.object().put("name", name).put("password", password).finish())
-}
-
-fn login_status(name: Str, password: Str) -> Int {
-  send_password("/login", name, password).status()
-}
-
 test "logging in sends what joining does, with the role as a word" with scenarios {
   with_server(() => {
-    joined = anonymous().post("/join", "name=ann&password=ann+password", :form)
+    format = each(BodyType.json, BodyType.form)
+    joined = send_password("/join", "ann", format: format)
     (name, role) = each(("ann", "trainee"), ("mentor", "mentor"))
-    logged_in = anonymous().post("/login", "name={name}&password={name}+password", :form)
+    logged_in = send_password("/login", name, format: format)
     expect logged_in.status() == 200 and logged_in.json_at("role") == json.quote(role)
 
     profile = as_user(name).with_login(logged_in).get("/me")
@@ -205,7 +187,7 @@ test "logging in sends what joining does, with the role as a word" with scenario
       expect fields.size == 3 and fields == json.decode<Map<Text, Text>>(profile.body)
     }
 
-    refused = anonymous().post("/login", "name={name}&password=wrong+password", :form)
+    refused = send_password("/login", name, "wrong password", format)
     expect refused.status() == 401 and refused.text_at("error") == "bad_password"
   })
 }
@@ -214,7 +196,7 @@ test "a trainee isn't made a mentor by having the name in the settings" with sce
   with_server(() => {
     ann = sign_up("ann")
     name = each("ann", "Ann")
-    start(["MENTOR_NAME={name}", "MENTOR_PASSWORD=another password"])
+    restart(name, "another password")
     expect login_status(name, "another password") == 401
     for session in [ann, log_in("ann")] {
       expect session.get("/me").text_at("role") == "trainee"
@@ -228,7 +210,8 @@ test "a trainee isn't made a mentor by having the name in the settings" with sce
 test "nobody can join under the mentor's name" with scenarios {
   with_server(() => {
     name = each("mentor", "Mentor")
-    expect anonymous().post("/join", "name={name}&password=another+password", :form).status() == 409
+    format = each(BodyType.json, BodyType.form)
+    expect send_password("/join", name, "another password", format).status() == 409
     expect login_status(name, "another password") == 401
     expect log_in("mentor").get("/mentor/biases").int_at("trainees") == 0
   })
@@ -237,15 +220,15 @@ test "nobody can join under the mentor's name" with scenarios {
 test "the settings add a mentor only once" with scenarios {
   with_server(() => {
     id = log_in("mentor").get("/me").text_at("id")
-    start(["MENTOR_PASSWORD=another password"])
+    restart("mentor", "another password")
     expect login_status("mentor", "another password") == 401
     expect log_in("mentor").get("/me").text_at("id") == id
 
     // A new name adds a second mentor, and the first one stays gone after leaving.
-    start(["MENTOR_NAME=deputy", "MENTOR_PASSWORD=deputy password"])
+    restart("deputy")
     expect log_in("deputy").get("/me").text_at("role") == "mentor"
     expect log_in("mentor").delete("/me").status() == 204
-    start(["MENTOR_NAME=mentor", "MENTOR_PASSWORD=mentor password"])
+    restart("mentor")
     expect login_status("mentor", "mentor password") == 401
   })
 }
@@ -398,9 +381,7 @@ test "ties share a rank, and a ranking has the caller's row on any page" with sc
 test "equal scores are listed by their names' Unicode code points" with scenarios {
   with_server(() => {
     mentor = log_in("mentor")
-    for name in ["zoe", "Łukasz", "ann", "Émile", "Zed"] {
-      state_figure(as_user(name).with_login(send_password("/join", name, "a long one")), 400_000)
-    }
+    for name in ["zoe", "Łukasz", "ann", "Émile", "Zed"] { state_figure(sign_up(name), 400_000) }
 
     _ = close_today(mentor)
     for path in ["/days/31/ranking", "/ranking"] {
@@ -846,7 +827,7 @@ test "a sale's usage follows the class's valuations as they now stand" with scen
     _ = close_today(mentor)
     expect usage_of(bo, 180) == "3 and 33"
     kill()
-    start([])
+    restart()
     expect usage_of(bo, 180) == "3 and 33"
 
     expect ann.delete("/me").status() == 204
@@ -927,7 +908,7 @@ fn behind_the_scenes<T: Copy + Owned>(look: pure fn(edit State) -> T) -> T {
     }
   })
 
-  start([])
+  restart()
   seen
 }
 
@@ -1025,11 +1006,6 @@ test "an old session needs the password to delete the account" with scenarios {
   })
 }
 
-fn add_mentor(name: Str) -> TestClient {
-  start(["MENTOR_NAME={name}", "MENTOR_PASSWORD={name} password"])
-  log_in(name)
-}
-
 test "the last mentor can't leave, but can hand the class over" with scenarios {
   with_server(() => {
     (ann, mentor) = (sign_up("ann"), log_in("mentor"))
@@ -1088,13 +1064,13 @@ test "a mentor gets a new password from MENTOR_RESET, and not from an ordinary r
     others = [("second", add_mentor("second")), ("ann", sign_up("ann"))]
     id = sessions[0].get("/me").text_at("id")
 
-    start(["MENTOR_NAME=mentor", "MENTOR_PASSWORD=the second password"])
+    restart("mentor", "the second password")
     for session in sessions { expect session.get("/me").status() == 200 }
     for (_, session) in others { expect session.get("/me").status() == 200 }
     expect login_status("mentor", "mentor password") == 200
     expect login_status("mentor", "the second password") == 401
 
-    start(["MENTOR_RESET=1"])
+    restart("mentor", "the second password", reset: "1")
     expect login_status("mentor", "mentor password") == 401
     for session in sessions {
       expect session.get("/me").status() == 401
@@ -1104,33 +1080,15 @@ test "a mentor gets a new password from MENTOR_RESET, and not from an ordinary r
     renewed = send_password("/login", "mentor", "the second password")
     expect renewed.text_at("id") == id and renewed.text_at("role") == "mentor"
     for (name, session) in others {
-      expect session.get("/me").status() == 200 and login_status(name, "{name} password") == 200
+      expect session.get("/me").status() == 200 and login_status(name) == 200
     }
 
     kill()
-    start(["MENTOR_RESET="])
+    restart("mentor", "the second password")
     expect as_user("mentor").with_login(renewed).get("/mentor/biases").status() == 200
     expect login_status("mentor", "the second password") == 200
     expect login_status("mentor", "mentor password") == 401
   })
-}
-
-fn reset(name: Str, password: Str) {
-  start(["MENTOR_RESET=1", "MENTOR_NAME={name}", "MENTOR_PASSWORD={password}"])
-}
-
-fn restart(password: Str = "mentor password") {
-  start(["MENTOR_RESET=", "MENTOR_NAME=mentor", "MENTOR_PASSWORD={password}"])
-}
-
-// Returns why the server wouldn't start, and then starts it in the ordinary way.
-fn refused_reset(name: Str, password: Str) -> Text {
-  scenarios.send_sigterm()
-  server =
-    scenarios.start_command("MENTOR_RESET=1 MENTOR_NAME='{name}' MENTOR_PASSWORD='{password}'")
-  expect server.wait_for_exit(1m) == 2 and server.stdout() == ""
-  restart()
-  server.stderr()
 }
 
 test "a reset that can't be done says why, and changes no account" with scenarios {
@@ -1143,7 +1101,7 @@ test "a reset that can't be done says why, and changes no account" with scenario
       ("mentor", "x", "MENTOR_PASSWORD: the password is too short"),
       ("mentor", "", "MENTOR_PASSWORD: a reset needs it"),
     ] {
-      expect refused_reset(name, password).contains(why)
+      expect refused_restart(name, password, reset: "1").contains(why)
       for (member, session) in everyone {
         expect session.get("/me").status() == 200
         expect log_in(member).get("/me").text_at("role")
@@ -1162,7 +1120,7 @@ test "a trainee who took a former mentor's name isn't reset" with scenarios {
     _ = add_mentor("second")
     expect log_in("mentor").delete("/me").status() == 204
     expect send_password("/join", "mentor", "a password of my own").status() == 201
-    expect refused_reset("mentor", "mentor password").contains("no mentor has that name")
+    expect refused_restart(reset: "1").contains("no mentor has that name")
     expect send_password("/login", "mentor", "a password of my own").text_at("role") == "trainee"
     expect login_status("mentor", "mentor password") == 401
   })
@@ -1188,11 +1146,11 @@ test "a reset takes just the passwords that /join takes" with scenarios {
       expect as_user("her").with_login(joined).delete("/me").status() == 204
     }
 
-    start(["MENTOR_NAME=Émilienne", "MENTOR_PASSWORD=the first password"])
+    restart("Émilienne", "the first password")
     if is_fine {
-      reset("Émilienne", password)
+      restart("Émilienne", password, reset: "1")
     } else {
-      expect refused_reset("Émilienne", password).contains("MENTOR_PASSWORD: ")
+      expect refused_restart("Émilienne", password, reset: "1").contains("MENTOR_PASSWORD: ")
     }
 
     expect login_status("Émilienne", if is_fine { password } else { "the first password" }) == 200
@@ -1202,13 +1160,14 @@ test "a reset takes just the passwords that /join takes" with scenarios {
 test "every start that has MENTOR_RESET ends the mentor's sessions, and no other does"
     with scenarios {
   with_server(() => {
-    reset(each("mentor", "Mentor"), "mentor password")
+    name = each("mentor", "Mentor")
+    restart(name, "mentor password", reset: "1")
     session = log_in("mentor")
-    start([])
+    restart(name, "mentor password", reset: "1")
     expect session.get("/me").status() == 401
 
     later = log_in("mentor")
-    start(["MENTOR_RESET=0"])
+    restart(name, "mentor password", reset: "0")
     expect later.get("/me").status() == 200
   })
 }
@@ -1218,7 +1177,7 @@ test "a reset doesn't add the first mentor" with scenarios {
     scenarios.send_sigterm()
     command = "MENTOR_RESET=1 MENTOR_NAME=mentor MENTOR_PASSWORD='mentor password'"
     expect scenarios.run_command(command).exit_code == 2
-    start([])
+    restart(name: "", password: "")
     expect login_status("mentor", "mentor password") == 401
   })
 }
@@ -1226,14 +1185,14 @@ test "a reset doesn't add the first mentor" with scenarios {
 test "repeating a request from before a reset opens nothing" with scenarios {
   with_server(() => {
     thief = anonymous().with_header("idempotency-key", "first")
-    login = "name=mentor&password=mentor+password"
+    format = each(BodyType.json, BodyType.form)
     session = as_user("thief")
-      .with_login(thief.post("/login", login, :form))
+      .with_login(send_password("/login", "mentor", format: format, sender: thief))
       .with_header("idempotency-key", "second")
     expect session.post("/days/31/close", "").status() == 200
 
-    reset("mentor", "the second password")
-    expect thief.post("/login", login, :form).status() == 401
+    restart("mentor", "the second password", reset: "1")
+    expect send_password("/login", "mentor", format: format, sender: thief).status() == 401
     expect session.post("/days/31/close", "").status() == 401
   })
 }
@@ -1242,7 +1201,7 @@ test "whatever fails during a reset, the old token is never answered again" with
   with_server(() => {
     (mentor, ann) = (log_in("mentor"), sign_up("ann"))
     answer = simulate(() => {
-      reset("mentor", "the second password")
+      restart("mentor", "the second password", reset: "1")
       mentor.get("/me")
     })
 
@@ -1258,8 +1217,8 @@ test "whatever fails during a reset, the old token is never answered again" with
 test "a mentor who has gone can be removed by README.md's steps" with scenarios {
   with_server(() => {
     (gone, second) = (log_in("mentor"), add_mentor("second"))
-    reset("mentor", "the second password")
-    as_them = as_user("second").with_login(send_password("/login", "mentor", "the second password"))
+    restart("mentor", "the second password", reset: "1")
+    as_them = log_in("mentor", "the second password")
     expect as_them.delete("/me").status() == 204
 
     restart()
@@ -1279,7 +1238,7 @@ type AccountSteps = List<AccountStep> where it.size <= 8
 
 fn password_of(person: Person, secret: Secret) -> Text {
   match secret {
-    :first => "{person.name} password"
+    :first => helpers.usual_password(person.name)
     :other => "the other password"
     :too_short => "x"
   }
@@ -1306,14 +1265,14 @@ test "an account opens only to its latest password, and to the tokens given sinc
           if edit accounts.get(person) is some(account)
               and account.is_mentor
               and secret != :too_short {
-            reset(person.name, password_of(person, secret))
+            restart(person.name, password_of(person, secret), reset: "1")
             account.secret = secret
             ended.append(replace(edit account.sessions, []))
           } else {
-            _ = refused_reset(person.name, password_of(person, secret))
+            _ = refused_restart(person.name, password_of(person, secret), reset: "1")
           }
         }
-        :restart(secret) => restart(password_of(:mentor, secret))
+        :restart(secret) => restart("mentor", password_of(:mentor, secret))
         :crash => {
           scenarios.power_loss()
           restart()
@@ -1357,7 +1316,7 @@ fn with_data_before_market(scenario: fn(TestClient)) {
   scenarios.run(main, autostart: false, () => {
     for (name, bytes) in data_before_market { scenarios.write_file("data/{name}", bytes) }
     move_clock(Moment.from_seconds(1_799_461_111) - Clock.now())
-    start([])
+    restart()
 
     // A scene can't check a real password's hash, so Ann uses a session that's in the data.
     scenario(as_user("ann").with_header("authorization", "Bearer {anns_saved_token}"))
@@ -1417,7 +1376,7 @@ test "an open day's valuation from before market adjustments can be replaced" wi
     replaced = submit(ann, 32, proposal_for_market(ann, 7_000))
     expect replaced.int_at("comparisons.1.adjustments.market") == 7_000
     kill()
-    start([])
+    restart()
     expect ann.get("/days/32/valuation").body == replaced.body
   })
 }

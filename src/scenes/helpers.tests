@@ -1,0 +1,78 @@
+// What the scenes in this folder share. A scene runs the real server on a simulated network, disk
+// and clock.
+import json
+import server/scenarios { BodyType, Reply, TestClient, anonymous, as_user }
+import /src/main
+
+// ## Starting the server
+
+// Runs a scene on a new town, whose mentor is called "mentor".
+pub fn with_server(scene: fn()) {
+  scenarios.run(
+    main.main,
+    settings: ["MENTOR_NAME=mentor", "MENTOR_PASSWORD={usual_password("mentor")}"],
+    scene,
+  )
+}
+
+// Stops the server if it's running, and starts it with these values of MENTOR_NAME, MENTOR_PASSWORD
+// and MENTOR_RESET. All three are always given, since `scenarios.start` keeps any that's left out.
+pub fn restart(name: Str = "mentor", password: Str? = none, reset: Str = "") {
+  scenarios.start(mentor_settings(name, password, reset).map(((key, value)) => "{key}={value}"))
+}
+
+// Like `restart`, but the server has to refuse. Returns why it did, after an ordinary start.
+pub fn refused_restart(name: Str = "mentor", password: Str? = none, reset: Str = "") -> Text {
+  scenarios.send_sigterm()
+  words = mentor_settings(name, password, reset).map(((key, value)) => "{key}='{value}'")
+  server = scenarios.start_command(words.join(" "))
+  expect server.wait_for_exit(1m) == 2 and server.stdout() == ""
+  restart()
+  server.stderr()
+}
+
+fn mentor_settings(name: Str, password: Str?, reset: Str) -> List<(Text, Text)> {
+  [
+    ("MENTOR_NAME", name),
+    ("MENTOR_PASSWORD", password else usual_password(name)),
+    ("MENTOR_RESET", reset),
+  ]
+}
+
+// ## Signing in
+
+// This is a member's password wherever a scene doesn't give another.
+pub fn usual_password(name: Str) -> Text { "{name} password" }
+
+// `path` is /join or /login.
+pub fn send_password(
+  path: Str,
+  name: Str,
+  password: Str? = none,
+  format: BodyType = :json,
+  sender: TestClient = anonymous(),
+) -> Reply {
+  sent = password else usual_password(name)
+  body = if format is :form {
+    "name={name.percent_encode()}&password={sent.percent_encode()}"
+  } else {
+    json.object().put("name", name).put("password", sent).finish()
+  }
+
+  sender.post(path, body, format)
+}
+
+pub fn sign_up(name: Str) -> TestClient { as_user(name).with_login(send_password("/join", name)) }
+
+pub fn log_in(name: Str, password: Str? = none) -> TestClient {
+  as_user(name).with_login(send_password("/login", name, password))
+}
+
+pub fn login_status(name: Str, password: Str? = none) -> Int {
+  send_password("/login", name, password).status()
+}
+
+pub fn add_mentor(name: Str) -> TestClient {
+  restart(name)
+  log_in(name)
+}
