@@ -9,40 +9,14 @@ import server/scenarios {
 import server/two_worlds
 import ./samples { choice }
 import ./scenes/helpers {
-  add_mentor, log_in, login_status, refused_restart, restart, send_password, sign_up, with_server,
+  add_mentor, adjusting_to, close_today, latest_sales, market_on_second, play, play_figure,
+  proposal, sales_by_id, submit, log_in, login_status, refused_restart, restart, send_password,
+  sign_up, with_server,
 }
 import ./tastes { Rate, Tastes }
 import ./town { secret_value }
 import ./state { State, set_fashion }
-import ./valuations { Adjustments, Choice, Proposal, Usd }
-
-// A sound proposal that rests on the three latest sales, and adds `dollars` to each for its space.
-fn proposal(client: TestClient, dollars: Int = 0) -> Proposal {
-  sales = client.get("/sales?limit=3")
-  ids = [0, 1, 2].map(i => sales.int_at("items.{i}.id"))
-  prices = [0, 1, 2].map(i => sales.int_at("items.{i}.price"))
-  added = Adjustments { space: dollars }
-  Proposal {
-    figure: Usd.units(50 * prices[0] + 25 * prices[1] + 25 * prices[2] + 100 * dollars),
-    comparisons: [choice(ids[0], 50, added), choice(ids[1], 25, added), choice(ids[2], 25, added)],
-  }
-}
-
-// Like `proposal`, but adjusts each of the three sales to that many dollars.
-fn proposal_at(client: TestClient, dollars: [Int; 3]) -> Proposal {
-  sales = client.get("/sales?limit=3")
-  var sent = proposal(client)
-  for i, adjusted_price in dollars {
-    sent.comparisons[i].adjustments.space = adjusted_price - sales.int_at("items.{i}.price")
-  }
-
-  sent.figure = Usd.units(50 * dollars[0] + 25 * dollars[1] + 25 * dollars[2])
-  sent
-}
-
-fn submit(client: TestClient, number: Int, sent: Proposal) -> Reply {
-  client.put("/days/{number}/valuation", json.encode(sent))
-}
+import ./valuations { Adjustments, Proposal, Usd, Weight }
 
 test "a trainee's place survives a crash" with scenarios {
   with_server(() => {
@@ -248,16 +222,16 @@ test "a valuation can be replaced until its day closes" with scenarios {
   with_server(() => {
     (ann, mentor) = (sign_up("ann"), log_in("mentor"))
     expect ann.get("/days/31/valuation").status() == 404
-    expect submit(ann, 31, proposal(ann)).status() == 200
-    saved = submit(ann, 31, proposal(ann, 500))
+    expect submit(ann, 31, proposal(latest_sales(ann))).status() == 200
+    saved = submit(ann, 31, proposal(latest_sales(ann), [Adjustments { space: 500 }; 3]))
     expect saved.int_at("comparisons.0.adjusted_price") == saved.int_at("comparisons.0.price") + 500
     expect ann.get("/days/31/valuation").body == saved.body
 
     _ = mentor.post("/days/31/close", "")
-    expect submit(ann, 31, proposal(ann)).text_at("error") == "day_closed"
-    expect submit(ann, 33, proposal(ann)).status() == 404
-    expect submit(mentor, 32, proposal(ann)).status() == 403
-    expect submit(ann, 32, proposal(ann)).status() == 200
+    expect submit(ann, 31, proposal(latest_sales(ann))).text_at("error") == "day_closed"
+    expect submit(ann, 33, proposal(latest_sales(ann))).status() == 404
+    expect submit(mentor, 32, proposal(latest_sales(ann))).status() == 403
+    expect submit(ann, 32, proposal(latest_sales(ann))).status() == 200
 
     history = ann.get("/valuations")
     expect history.int_at("items.size") == 2 and history.int_at("items.0.day") == 32
@@ -268,7 +242,8 @@ test "a valuation can be replaced until its day closes" with scenarios {
 test "a comparison can be sent with no adjustments at all" with scenarios {
   with_server(() => {
     ann = sign_up("ann")
-    body = json.encode(proposal(ann)).replace(`,"adjustments":` + json.encode(Adjustments {}), "")
+    body = json.encode(proposal(latest_sales(ann)))
+      .replace(`,"adjustments":` + json.encode(Adjustments {}), "")
     expect not body.contains("adjustments")
     saved = ann.put("/days/31/valuation", body)
     expect saved.status() == 200
@@ -279,7 +254,7 @@ test "a comparison can be sent with no adjustments at all" with scenarios {
 test "once the house has sold, a valuation comes with its review" with scenarios {
   with_server(() => {
     ann = sign_up("ann")
-    sent = proposal(ann, 4_000)
+    sent = proposal(latest_sales(ann), [Adjustments { space: 4_000 }; 3])
     expect not submit(ann, 31, sent).contains("review")
     wait(day)
 
@@ -299,20 +274,13 @@ test "once the house has sold, a valuation comes with its review" with scenarios
 test "a review's luck is what each buyer paid over a value that anyone can look up" with scenarios {
   with_server(() => {
     (ann, mentor) = (sign_up("ann"), log_in("mentor"))
-    var comparisons = List<Choice>(), cents = 0, lucky_cents = 0
-    for (number, weight) in [(1, 20), (15, 30), (30, 50)] {
-      past = ann.get("/days/{number}")
-      comparisons.push(choice(past.int_at("sale.id"), weight))
-      cents += weight * past.int_at("sale.price")
-      lucky_cents += weight * (past.int_at("sale.price") - past.int_at("underlying_value"))
-    }
+    past = [1, 15, 30].map(number => ann.get("/days/{number}"))
+    weights: [Weight; 3] = [20, 30, 50]
+    lucky_cents = [0, 1, 2].sum(i => {
+      weights[i] * (past[i].int_at("sale.price") - past[i].int_at("underlying_value"))
+    })
 
-    sent = Proposal {
-      figure: Usd.units(cents),
-      comparisons: [comparisons[0], comparisons[1], comparisons[2]],
-    }
-
-    expect submit(ann, 31, sent).status() == 200
+    play(ann, proposal(sales_by_id(ann, past.map(it => it.int_at("sale.id"))), weights: weights))
     sold = close_today(mentor)
     own_luck = Usd(sold.int_at("underlying_value") - sold.int_at("sale.price"))
     reply = ann.get("/days/31/valuation")
@@ -320,16 +288,6 @@ test "a review's luck is what each buyer paid over a value that anyone can look 
     expect reply.json_at("review.buyer_luck_in_comparisons") == "{Usd.units(lucky_cents)}"
     expect reply.json_at("review.buyer_luck") == "{Usd.units(lucky_cents) + own_luck}"
   })
-}
-
-// Submits a valuation for today whose figure is exactly this many dollars.
-fn state_figure(client: TestClient, dollars: Int) {
-  sent = proposal_at(client, [dollars; 3])
-  expect submit(client, client.get("/today").int_at("day"), sent).status() == 200
-}
-
-fn close_today(mentor: TestClient) -> Reply {
-  mentor.post("/days/{mentor.get("/today").int_at("day")}/close", "")
 }
 
 test "whoever is nearest the underlying value wins, even if another is nearer the price"
@@ -340,7 +298,7 @@ test "whoever is nearest the underlying value wins, even if another is nearer th
     figures = List.filled_by(9, i => 220_000 + 40_000 * i)
     var upsets = 0
     for number in 31..61 {
-      for i, trainee in trainees { state_figure(trainee, figures[i]) }
+      for i, trainee in trainees { play_figure(trainee, figures[i]) }
       expect mentor.get("/days/{number}/ranking").text_at("error") == "day_open"
 
       sold = close_today(mentor)
@@ -361,7 +319,7 @@ test "ties share a rank, and a ranking has the caller's row on any page" with sc
   with_server(() => {
     (cy, bo, ann, mentor) = (sign_up("cy"), sign_up("bo"), sign_up("ann"), log_in("mentor"))
     for (trainee, dollars) in [(cy, 5_000_000), (bo, 4_000_000), (ann, 4_000_000)] {
-      state_figure(trainee, dollars)
+      play_figure(trainee, dollars)
     }
 
     _ = close_today(mentor)
@@ -381,7 +339,7 @@ test "ties share a rank, and a ranking has the caller's row on any page" with sc
 test "equal scores are listed by their names' Unicode code points" with scenarios {
   with_server(() => {
     mentor = log_in("mentor")
-    for name in ["zoe", "Łukasz", "ann", "Émile", "Zed"] { state_figure(sign_up(name), 400_000) }
+    for name in ["zoe", "Łukasz", "ann", "Émile", "Zed"] { play_figure(sign_up(name), 400_000) }
 
     _ = close_today(mentor)
     for path in ["/days/31/ranking", "/ranking"] {
@@ -397,8 +355,8 @@ test "the overall ranking adds up the points of the last thirty closed days" wit
     (ann, bo, mentor) = (sign_up("ann"), sign_up("bo"), log_in("mentor"))
     var earned = List<Int>()
     for number in 31..=62 {
-      state_figure(ann, 380_000)
-      if number == 31 { state_figure(bo, 5_000_000) }
+      play_figure(ann, 380_000)
+      if number == 31 { play_figure(bo, 5_000_000) }
       _ = close_today(mentor)
       earned.push(ann.get("/days/{number}/ranking").int_at("you.points"))
 
@@ -424,7 +382,7 @@ test "the overall ranking is in the order of points that are worked out from eac
     // Bo and Ann always agree, and Di stays away every other day.
     figures = [330_000, 380_000, 430_000, 380_000]
     for turn in 0..12 {
-      for i in turn % 2..4 { state_figure(trainees[i], figures[i]) }
+      for i in turn % 2..4 { play_figure(trainees[i], figures[i]) }
       value = close_today(mentor).int_at("underlying_value")
       for i in turn % 2..4 {
         totals[i] += max(1_000 - (figures[i] - value).abs() * 10_000 / value, 0)
@@ -455,7 +413,7 @@ test "the mentor sees a bias once it keeps returning, and until it's dropped" wi
   with_server(() => {
     (ann, mentor) = (sign_up("ann"), log_in("mentor"))
     for days in 1..=3 {
-      state_figure(ann, 4_000_000)
+      play_figure(ann, 4_000_000)
       expect not recurring_biases(mentor).contains("adjusts_high")
       _ = close_today(mentor)
       expect mentor.get("/mentor/trainees").int_at("items.0.reviewed") == days
@@ -466,7 +424,7 @@ test "the mentor sees a bias once it keeps returning, and until it's dropped" wi
     expect mentor.get("/mentor/biases").contains(`{"bias":"adjusts_high","trainees":1}`)
 
     for _ in 0..10 {
-      state_figure(ann, 1)
+      play_figure(ann, 1)
       _ = close_today(mentor)
     }
 
@@ -476,32 +434,33 @@ test "the mentor sees a bias once it keeps returning, and until it's dropped" wi
   })
 }
 
+// The sales whose grade for schools is that far from today's house's, either way. Each comes with
+// how much better today's is.
+fn sales_by_schools(client: TestClient, distance: Int) -> List<(days.SaleReply, Int)> {
+  today = client.get("/today").int_at("house.schools")
+  latest_sales(client, 200)
+    .map(sale => (sale, today - sale.house.schools))
+    .filter(((_, better_by)) => better_by.abs() == distance)
+}
+
+// Space takes the adjustment back, so the adjusted price stays above $0.
+fn for_schools(dollars: Int) -> Adjustments { Adjustments { schools: dollars, space: -dollars } }
+
 // Adjusts one sale the wrong way for schools, and two more where schools don't differ, so that the
 // mistakes cancel. The first has so little weight that the town's real tastes hardly matter.
-fn submit_opposite_mistakes(trainee: TestClient) {
-  today = trainee.get("/today")
-  schools = today.int_at("house.schools")
-  sales = json.decode<List<days.SaleReply>>(trainee.get("/sales?limit=200").json_at("items"))
-  odd = sales.first_where(it => (it.house.schools - schools).abs() == 1) else panic("none is near")
-  [b, c, ..] = sales.filter(it => it.house.schools == schools) else panic("too few are alike")
-  wrong_way = 1_000_000 * (odd.house.schools - schools)
-  sent = Proposal {
-    figure: Usd.units(odd.price + 50 * (b.price + 10_000) + 49 * (c.price + 10_000)),
-    comparisons: [
-      choice(odd.id, 1, Adjustments { schools: wrong_way, space: -wrong_way }),
-      choice(b.id, 50, Adjustments { schools: 10_000 }),
-      choice(c.id, 49, Adjustments { schools: 10_000 }),
-    ],
-  }
-
-  expect submit(trainee, today.int_at("day"), sent).status() == 200
+fn play_opposite_mistakes(trainee: TestClient) {
+  [(odd, better_by), ..] = sales_by_schools(trainee, 1) else panic("none is near")
+  [(b, _), (c, _), ..] = sales_by_schools(trainee, 0) else panic("too few are alike")
+  needless = Adjustments { schools: 10_000 }
+  adjustments = [for_schools(-1_000_000 * better_by), needless, needless]
+  play(trainee, proposal([odd, b, c], adjustments, [1, 50, 49]))
 }
 
 test "the mentor sees a trainee whose mistakes about schools keep canceling out" with scenarios {
   with_server(() => {
     (ann, mentor) = (sign_up("ann"), log_in("mentor"))
     for number in 31..=33 {
-      submit_opposite_mistakes(ann)
+      play_opposite_mistakes(ann)
       _ = close_today(mentor)
       expect ann.get("/days/{number}/valuation").contains("inconsistent_schools")
     }
@@ -512,25 +471,12 @@ test "the mentor sees a trainee whose mistakes about schools keep canceling out"
 }
 
 // Adjusts three sales by $100,000 for schools that differ: the right way to overvalue them, or the
-// wrong way to undervalue them. Space takes that back, so each adjusted price stays above $0.
+// wrong way to undervalue them.
 fn misjudge_schools(trainee: TestClient, overvalues: Bool) {
-  today = trainee.get("/today")
-  schools = today.int_at("house.schools")
-  sales = json.decode<List<days.SaleReply>>(trainee.get("/sales?limit=200").json_at("items"))
-  [a, b, c, ..] =
-    sales.filter(it => (it.house.schools - schools).abs() == 1) else panic("too few are near")
+  near = sales_by_schools(trainee, 1)
   dollars = if overvalues { 100_000 } else { -100_000 }
-  comparisons = [(a, 50), (b, 25), (c, 25)].map(((sale, weight)) => {
-    made = dollars * (schools - sale.house.schools)
-    choice(sale.id, weight, Adjustments { schools: made, space: -made })
-  })
-
-  sent = Proposal {
-    figure: Usd.units(50 * a.price + 25 * b.price + 25 * c.price),
-    comparisons: [comparisons[0], comparisons[1], comparisons[2]],
-  }
-
-  expect submit(trainee, today.int_at("day"), sent).status() == 200
+  adjustments = near.map(((_, better_by)) => for_schools(dollars * better_by))
+  play(trainee, proposal(near.map(it => it.0), adjustments))
 }
 
 // The items of a JSON list that mention schools.
@@ -566,11 +512,7 @@ test "the mentor sees trainees whose mistakes about schools change direction" wi
 
 // Uses three sales whose schools are like today's, and so shows no bias about them.
 fn judge_schools_fairly(trainee: TestClient) {
-  today = trainee.get("/today")
-  sales = json.decode<List<days.SaleReply>>(trainee.get("/sales?limit=200").json_at("items"))
-  [a, b, c, ..] = sales.filter(it => it.house.schools == today.int_at("house.schools"))
-    else panic("too few are alike")
-  use_sales(trainee, today.int_at("day"), [a.id, b.id, c.id])
+  play(trainee, proposal(sales_by_schools(trainee, 0).map(it => it.0), weights: [98, 1, 1]))
 }
 
 test "an inconsistent feature stops recurring once fewer than five of ten reviews show it"
@@ -620,7 +562,7 @@ test "the mentor's view of a class agrees with each trainee's own reviews" with 
     // Ann aims high, Bo and Cy aim low, Di errs both ways, and Ed never plays.
     for turn in 0..12 {
       for i, dollars in [4_000_000, 1, 1, if turn % 2 == 0 { 4_000_000 } else { 1 }] {
-        if i != 2 or turn < 3 { state_figure(trainees[i], dollars) }
+        if i != 2 or turn < 3 { play_figure(trainees[i], dollars) }
       }
 
       _ = close_today(mentor)
@@ -654,9 +596,9 @@ test "the mentor's view of a class agrees with each trainee's own reviews" with 
 test "only the mentor sees a trainee's reviews, and not today's valuation" with scenarios {
   with_server(() => {
     (ann, bo, mentor) = (sign_up("ann"), sign_up("bo"), log_in("mentor"))
-    for trainee in [ann, bo] { state_figure(trainee, 400_000) }
+    for trainee in [ann, bo] { play_figure(trainee, 400_000) }
     _ = close_today(mentor)
-    state_figure(ann, 400_000)
+    play_figure(ann, 400_000)
 
     path = "/mentor/trainees/{ann.get("/me").text_at("id")}/valuations"
     seen = mentor.get(path)
@@ -672,7 +614,7 @@ test "only the mentor sees a trainee's reviews, and not today's valuation" with 
 test "a refusal says what's wrong, and saves nothing" with scenarios {
   with_server(() => {
     ann = sign_up("ann")
-    sound = proposal(ann)
+    sound = proposal(latest_sales(ann))
     [a, b, c] = sound.comparisons
     off = submit(ann, 31, Proposal { ..sound, figure: sound.figure + 0.01 })
     expect off.status() == 422 and off.text_at("error") == "does_not_add_up"
@@ -703,8 +645,9 @@ test "a refusal says what's wrong, and saves nothing" with scenarios {
 test "a comparison has to be worth something once it's adjusted" with scenarios {
   with_server(() => {
     (ann, mentor) = (sign_up("ann"), log_in("mentor"))
-    first = submit(ann, 31, proposal(ann))
-    worthless = proposal_at(ann, [400_000, 0, 400_000])
+    sales = latest_sales(ann)
+    first = submit(ann, 31, proposal(sales))
+    worthless = proposal(sales, adjusting_to(sales, [400_000, 0, 400_000]))
     refused = submit(ann, 31, worthless)
     expect refused.status() == 422 and refused.text_at("error") == "adjusted_price_too_low"
     expect refused.text_at("message") == "Sale 179's adjusted price has to be above $0."
@@ -717,32 +660,25 @@ test "a comparison has to be worth something once it's adjusted" with scenarios 
     expect submit(ann, 32, worthless).status() == 404
     expect submit(mentor, 31, worthless).status() == 403
 
-    accepted = submit(ann, 31, proposal_at(ann, [400_000, 1, 400_000]))
+    accepted = submit(ann, 31, proposal(sales, adjusting_to(sales, [400_000, 1, 400_000])))
     expect accepted.status() == 200 and accepted.int_at("comparisons.1.adjusted_price") == 1
   })
-}
-
-// Like `proposal`, but adds `dollars` to the second sale for the market.
-fn proposal_for_market(client: TestClient, dollars: Int) -> Proposal {
-  var sent = proposal(client)
-  sent.comparisons[1].adjustments.market = dollars
-  sent.figure += Usd.units(25 * dollars)
-  sent
 }
 
 test "a market adjustment counts in the adjusted price, and in every refusal" with scenarios {
   with_server(() => {
     ann = sign_up("ann")
-    price = ann.get("/sales").int_at("items.1.price")
-    plain = ann.put("/days/31/valuation", json.encode(proposal(ann)).replace(`,"market":0`, ""))
+    sales = latest_sales(ann)
+    price = sales[1].price
+    plain = ann.put("/days/31/valuation", json.encode(proposal(sales)).replace(`,"market":0`, ""))
     expect plain.int_at("comparisons.1.adjustments.market") == 0
 
-    uncounted =
-      submit(ann, 31, Proposal { ..proposal_for_market(ann, -4_000), figure: proposal(ann).figure })
+    lowered = proposal(sales, market_on_second(-4_000))
+    uncounted = submit(ann, 31, Proposal { ..lowered, figure: proposal(sales).figure })
     expect uncounted.status() == 422 and uncounted.text_at("error") == "does_not_add_up"
-    worthless = submit(ann, 31, proposal_for_market(ann, -price))
+    worthless = submit(ann, 31, proposal(sales, market_on_second(-price)))
     expect worthless.status() == 422 and worthless.text_at("error") == "adjusted_price_too_low"
-    largest = json.encode(proposal_for_market(ann, 10_000_000))
+    largest = json.encode(proposal(sales, market_on_second(10_000_000)))
     for too_large in ["10000001", "-10000001", "0.5"] {
       body = largest.replace(`"market":10000000`, `"market":` + too_large)
       expect ann.put("/days/31/valuation", body).status() == 400
@@ -751,7 +687,7 @@ test "a market adjustment counts in the adjusted price, and in every refusal" wi
     expect ann.get("/days/31/valuation").body == plain.body
 
     dollars = each(1 - price, 10_000_000)
-    saved = submit(ann, 31, proposal_for_market(ann, dollars))
+    saved = submit(ann, 31, proposal(sales, market_on_second(dollars)))
     expect saved.int_at("comparisons.1.adjustments.market") == dollars
     expect saved.int_at("comparisons.1.adjusted_price") == price + dollars
     for reply in [saved, ann.get("/days/31/valuation"), ann.get("/valuations")] {
@@ -763,9 +699,9 @@ test "a market adjustment counts in the adjusted price, and in every refusal" wi
 test "the mentor sees a trainee who keeps misjudging the market, whichever way" with scenarios {
   with_server(() => {
     (ann, mentor) = (sign_up("ann"), log_in("mentor"))
-    for i, dollars in [100_000, -100_000, 100_000] {
+    for dollars in [100_000, -100_000, 100_000] {
       expect not recurring_biases(mentor).contains("misjudges_market")
-      expect submit(ann, 31 + i, proposal_for_market(ann, dollars)).status() == 200
+      play(ann, proposal(latest_sales(ann), market_on_second(dollars)))
       _ = close_today(mentor)
     }
 
@@ -777,17 +713,9 @@ test "the mentor sees a trainee who keeps misjudging the market, whichever way" 
   })
 }
 
-// A sound proposal that rests on these sales, with weights of 98, 1 and 1.
-fn proposal_using(client: TestClient, ids: [Int; 3]) -> Proposal {
-  prices = ids.map(id => client.get("/sales/{id}").int_at("price"))
-  Proposal {
-    figure: Usd.units(98 * prices[0] + prices[1] + prices[2]),
-    comparisons: [choice(ids[0], 98), choice(ids[1], 1), choice(ids[2], 1)],
-  }
-}
-
-fn use_sales(trainee: TestClient, number: Int, ids: [Int; 3]) {
-  expect submit(trainee, number, proposal_using(trainee, ids)).status() == 200
+// The weights are uneven, since a sale's weight mustn't change how it's counted.
+fn use_sales(trainee: TestClient, ids: [Int; 3]) {
+  play(trainee, proposal(sales_by_id(trainee, ids), weights: [98, 1, 1]))
 }
 
 // A sale's `times_used` and `last_used_day`, as in "2 and 31".
@@ -799,8 +727,8 @@ fn usage_of(client: TestClient, id: Int) -> Text {
 test "a sale's usage follows the class's valuations as they now stand" with scenarios {
   with_server(() => {
     (ann, bo, mentor) = (sign_up("ann"), sign_up("bo"), log_in("mentor"))
-    use_sales(ann, 31, [180, 179, 1])
-    use_sales(bo, 31, [180, 178, 2])
+    use_sales(ann, [180, 179, 1])
+    use_sales(bo, [180, 178, 2])
     _ = close_today(mentor)
     expect usage_of(bo, 180) == "2 and 31"
     for id in [179, 178, 1, 2] { expect usage_of(bo, id) == "1 and 31" }
@@ -812,9 +740,9 @@ test "a sale's usage follows the class's valuations as they now stand" with scen
     }
 
     // Ann replaces her valuation, and Bo's is refused.
-    use_sales(ann, 32, [180, 181, 3])
-    use_sales(ann, 32, [179, 181, 4])
-    sound = proposal_using(bo, [177, 178, 2])
+    use_sales(ann, [180, 181, 3])
+    use_sales(ann, [179, 181, 4])
+    sound = proposal(sales_by_id(bo, [177, 178, 2]), weights: [98, 1, 1])
     refused = submit(bo, 32, Proposal { ..sound, figure: sound.figure + 0.01 })
     expect refused.text_at("error") == "does_not_add_up"
     _ = close_today(mentor)
@@ -823,7 +751,7 @@ test "a sale's usage follows the class's valuations as they now stand" with scen
     expect usage_of(bo, 178) == "1 and 31"
     for id in [3, 177] { expect usage_of(bo, id) == "0 and null" }
 
-    use_sales(ann, 33, [180, 5, 6])
+    use_sales(ann, [180, 5, 6])
     _ = close_today(mentor)
     expect usage_of(bo, 180) == "3 and 33"
     kill()
@@ -840,9 +768,9 @@ test "a sale's usage follows the class's valuations as they now stand" with scen
 test "a valuation counts for nobody until its day has closed" with scenarios {
   with_server(() => {
     (ann, bo, mentor) = (sign_up("ann"), sign_up("bo"), log_in("mentor"))
-    use_sales(bo, 31, [180, 178, 2])
+    use_sales(bo, [180, 178, 2])
     _ = close_today(mentor)
-    use_sales(ann, 32, [180, 179, 1])
+    use_sales(ann, [180, 179, 1])
     for member in [ann, bo, mentor] {
       expect usage_of(member, 180) == "1 and 31" and usage_of(member, 179) == "0 and null"
     }
@@ -857,7 +785,7 @@ test "a valuation counts for nobody until its day has closed" with scenarios {
 test "trainees submit while the mentor closes the day" with scenarios {
   with_server(() => {
     (trainees, mentor) = ([sign_up("ann"), sign_up("bo")], log_in("mentor"))
-    sent = proposal(mentor)
+    sent = proposal(latest_sales(mentor))
     replies = simulate(() => tasks.map_index(3, i => {
       if i < 2 { submit(trainees[i], 31, sent) } else { mentor.post("/days/31/close", "") }
     }))
@@ -886,7 +814,7 @@ test "nobody else can tell what Ann has submitted today, not even the mentor" wi
   // Closing the day is meant to tell.
   two_worlds.run(with_server, except: ["POST /days/:day/close"], worlds => {
     (ann, bo, mentor) = (sign_up("ann"), sign_up("bo"), log_in("mentor"))
-    sent = proposal(ann)
+    sent = proposal(latest_sales(ann))
     _ = worlds.secretly(
       owner: ann,
       outsiders: [bo, mentor, anonymous()],
@@ -926,7 +854,7 @@ test "nobody can tell whether tastes rose or fell last night, not even the mento
   // Closing the day is meant to tell.
   two_worlds.run(with_server, except: ["POST /days/:day/close"], worlds => {
     (ann, bo, mentor) = (sign_up("ann"), sign_up("bo"), log_in("mentor"))
-    state_figure(bo, 400_000)
+    play_figure(bo, 400_000)
     _ = worlds.secretly_either(
       owner: ann,
       outsiders: [bo, mentor, anonymous()],
@@ -940,9 +868,10 @@ test "nobody can tell whether tastes rose or fell last night, not even the mento
     // world and too low in the other, and is then refused.
     (answer, guess) =
       behind_the_scenes(state => (secret_value(state.town, 0), secret_value(state.town, 1)))
-    state_figure(ann, answer)
-    state_figure(bo, guess)
-    expect submit(bo, 32, Proposal { ..proposal(bo), figure: Usd(guess) }).status() == 422
+    play_figure(ann, answer)
+    play_figure(bo, guess)
+    expect submit(bo, 32, Proposal { ..proposal(latest_sales(bo)), figure: Usd(guess) }).status()
+      == 422
     worlds.also_get([
       "/days/32", "/days/32/valuation", "/days/32/ranking", "/days/31/valuation",
       "/days/31/ranking", "/sales?limit=200", "/market?limit=200",
@@ -955,9 +884,8 @@ test "nobody can tell whether tastes rose or fell last night, not even the mento
 fn set_up_customer(name: Str, has_sold: Bool) -> Customer {
   (owner, spare) = (sign_up(name), log_in(name))
   mentor = log_in("mentor")
-  today = owner.get("/today").int_at("day")
-  _ = submit(owner, today, proposal(owner, name.size))
-  if has_sold { _ = mentor.post("/days/{today}/close", "") }
+  play(owner, proposal(latest_sales(owner), [Adjustments { space: name.size }; 3]))
+  if has_sold { _ = close_today(mentor) }
   Customer {
     people: [owner],
     staff: [mentor],
@@ -992,7 +920,7 @@ test "no sequence of requests breaks a rule" (seed: request_search.Seed) with sc
   // This set-up leaves the day open, so that the search can repeat and vary its valuation.
   request_search.run(with_server, seed, name => {
     trainee = sign_up(name)
-    _ = submit(trainee, trainee.get("/today").int_at("day"), proposal(trainee))
+    play(trainee, proposal(latest_sales(trainee)))
     Customer { people: [trainee, log_in("mentor")] }
   })
 }
@@ -1373,7 +1301,7 @@ test "an open day's valuation from before market adjustments can be replaced" wi
     expect open.json_at("figure") == "529810.00" and not open.contains("review")
     expect [0, 1, 2].all(i => open.int_at("comparisons.{i}.adjustments.market") == 0)
 
-    replaced = submit(ann, 32, proposal_for_market(ann, 7_000))
+    replaced = submit(ann, 32, proposal(latest_sales(ann), market_on_second(7_000)))
     expect replaced.int_at("comparisons.1.adjustments.market") == 7_000
     kill()
     restart()

@@ -28,15 +28,20 @@ pub fn choice(sale: Int, weight: Weight, adjustments: Adjustments = Adjustments 
   Choice { sale, weight, adjustments }
 }
 
-// A proposal whose figure is the one that its comparisons add up to.
-pub fn proposal_of(town: Town, comparisons: [Choice; 3]) -> Proposal {
-  cents = comparisons.sum(it => {
-    price = town.sale(it.sale)?.price else panic("the test names a completed sale")
-    for_features = Feature.all.sum(feature => it.adjustments.amount(feature))
-    it.weight * (price + for_features + it.adjustments.market)
+// A proposal whose figure is the one that its comparisons add up to, at these prices.
+pub fn adding_up(comparisons: [Choice; 3], prices: [Int]) -> Proposal {
+  cents = [0, 1, 2].sum(i => {
+    Choice { weight, adjustments, .. } = comparisons[i]
+    for_features = Feature.all.sum(feature => adjustments.amount(feature))
+    weight * (prices[i] + for_features + adjustments.market)
   })
 
   Proposal { figure: Usd.units(cents), comparisons }
+}
+
+pub fn proposal_of(town: Town, comparisons: [Choice; 3]) -> Proposal {
+  prices = comparisons.map(it => town.sale(it.sale)?.price else panic("that sale is completed"))
+  adding_up(comparisons, prices)
 }
 
 // A valuation that weights the evidence's three sales at 50%, 25% and 25%.

@@ -3,6 +3,9 @@
 import json
 import server/scenarios { BodyType, Reply, TestClient, anonymous, as_user }
 import /src/main
+import /src/routes/days { SaleReply }
+import /src/samples { adding_up, choice }
+import /src/valuations { Adjustments, Proposal, Weight }
 
 // ## Starting the server
 
@@ -75,4 +78,54 @@ pub fn login_status(name: Str, password: Str? = none) -> Int {
 pub fn add_mentor(name: Str) -> TestClient {
   restart(name)
   log_in(name)
+}
+
+// ## Playing
+
+// The newest comes first.
+pub fn latest_sales(client: TestClient, count: Int = 3) -> List<SaleReply> {
+  items = client.get("/sales?limit={count}").json_at("items")
+  json.try_decode<List<SaleReply>>(items) else panic("/sales lists sales")
+}
+
+pub fn sales_by_id(client: TestClient, ids: [Int]) -> List<SaleReply> {
+  ids.map(id => json.decode<SaleReply>(client.get("/sales/{id}").body))
+}
+
+// A proposal that rests on the first three of these sales, and adds up.
+pub fn proposal(
+  sales: [SaleReply],
+  adjustments: [Adjustments] = [Adjustments {}; 3],
+  weights: [Weight; 3] = [50, 25, 25],
+) -> Proposal {
+  choices = [0, 1, 2].map(i => choice(sales[i].id, weights[i], adjustments[i]))
+  adding_up([choices[0], choices[1], choices[2]], sales.map(it => it.price))
+}
+
+// Adjustments for space that take the first three sales to these prices.
+pub fn adjusting_to(sales: [SaleReply], prices: [Int; 3]) -> List<Adjustments> {
+  [0, 1, 2].map(i => Adjustments { space: prices[i] - sales[i].price })
+}
+
+pub fn market_on_second(dollars: Int) -> [Adjustments; 3] {
+  [Adjustments {}, Adjustments { market: dollars }, Adjustments {}]
+}
+
+pub fn submit(client: TestClient, day: Int, sent: Proposal) -> Reply {
+  client.put("/days/{day}/valuation", json.encode(sent))
+}
+
+// Submits a valuation for today, which has to be accepted.
+pub fn play(trainee: TestClient, sent: Proposal) {
+  expect submit(trainee, trainee.get("/today").int_at("day"), sent).status() == 200
+}
+
+// Plays a valuation whose figure is exactly this many dollars.
+pub fn play_figure(trainee: TestClient, dollars: Int) {
+  sales = latest_sales(trainee)
+  play(trainee, proposal(sales, adjusting_to(sales, [dollars; 3])))
+}
+
+pub fn close_today(mentor: TestClient) -> Reply {
+  mentor.post("/days/{mentor.get("/today").int_at("day")}/close", "")
 }
