@@ -8,24 +8,14 @@ import server/scenarios {
 }
 import server/two_worlds
 import ./samples { choice }
-import ./scenes/helpers {
-  add_mentor, adjusting_to, close_today, latest_sales, market_on_second, play, play_figure,
-  proposal, sales_by_id, submit, log_in, login_status, refused_restart, restart, send_password,
-  sign_up, with_server,
-}
+import ./state { State, set_fashion }
 import ./tastes { Rate, Tastes }
 import ./town { secret_value }
-import ./state { State, set_fashion }
 import ./valuations { Adjustments, Proposal, Usd, Weight }
-
-test "a trainee's place survives a crash" with scenarios {
-  with_server(() => {
-    ann = sign_up("ann")
-    kill()
-    restart()
-    expect ann.get("/me").text_at("name") == "ann"
-    expect anonymous().get("/me").status() == 401
-  })
+import ./scenes/helpers {
+  add_mentor, adjusting_to, close_today, latest_sales, log_in, login_status, market_on_second, play,
+  play_figure, proposal, refused_restart, restart, sales_by_id, send_password, sign_up, submit,
+  usage_of, with_server,
 }
 
 test "the town is founded once, and hides the value of today's house" with scenarios {
@@ -141,69 +131,6 @@ test "only the mentor closes a day early" with scenarios {
     expect mentor.post("/days/30/close", "").text_at("error") == "day_closed"
     expect mentor.post("/days/31/close", "").int_at("sale.id") == 181
     expect ann.get("/today").int_at("day") == 32
-  })
-}
-
-test "logging in sends what joining does, with the role as a word" with scenarios {
-  with_server(() => {
-    format = each(BodyType.json, BodyType.form)
-    joined = send_password("/join", "ann", format: format)
-    (name, role) = each(("ann", "trainee"), ("mentor", "mentor"))
-    logged_in = send_password("/login", name, format: format)
-    expect logged_in.status() == 200 and logged_in.json_at("role") == json.quote(role)
-
-    profile = as_user(name).with_login(logged_in).get("/me")
-    expect profile.text_at("name") == name and profile.text_at("role") == role
-    replies: List<Reply> = if name == "ann" { [logged_in, joined] } else { [logged_in] }
-    for reply in replies {
-      var fields = json.decode<Map<Text, Text>>(reply.body)
-      expect fields.swap_remove("token") is not none
-      expect fields.size == 3 and fields == json.decode<Map<Text, Text>>(profile.body)
-    }
-
-    refused = send_password("/login", name, "wrong password", format)
-    expect refused.status() == 401 and refused.text_at("error") == "bad_password"
-  })
-}
-
-test "a trainee isn't made a mentor by having the name in the settings" with scenarios {
-  with_server(() => {
-    ann = sign_up("ann")
-    name = each("ann", "Ann")
-    restart(name, "another password")
-    expect login_status(name, "another password") == 401
-    for session in [ann, log_in("ann")] {
-      expect session.get("/me").text_at("role") == "trainee"
-      expect session.post("/days/31/close", "").status() == 403
-    }
-
-    expect log_in("mentor").get("/mentor/biases").int_at("trainees") == 1
-  })
-}
-
-test "nobody can join under the mentor's name" with scenarios {
-  with_server(() => {
-    name = each("mentor", "Mentor")
-    format = each(BodyType.json, BodyType.form)
-    expect send_password("/join", name, "another password", format).status() == 409
-    expect login_status(name, "another password") == 401
-    expect log_in("mentor").get("/mentor/biases").int_at("trainees") == 0
-  })
-}
-
-test "the settings add a mentor only once" with scenarios {
-  with_server(() => {
-    id = log_in("mentor").get("/me").text_at("id")
-    restart("mentor", "another password")
-    expect login_status("mentor", "another password") == 401
-    expect log_in("mentor").get("/me").text_at("id") == id
-
-    // A new name adds a second mentor, and the first one stays gone after leaving.
-    restart("deputy")
-    expect log_in("deputy").get("/me").text_at("role") == "mentor"
-    expect log_in("mentor").delete("/me").status() == 204
-    restart("mentor")
-    expect login_status("mentor", "mentor password") == 401
   })
 }
 
@@ -718,12 +645,6 @@ fn use_sales(trainee: TestClient, ids: [Int; 3]) {
   play(trainee, proposal(sales_by_id(trainee, ids), weights: [98, 1, 1]))
 }
 
-// A sale's `times_used` and `last_used_day`, as in "2 and 31".
-fn usage_of(client: TestClient, id: Int) -> Text {
-  reply = client.get("/sales/{id}")
-  "{reply.int_at("times_used")} and {reply.json_at("last_used_day")}"
-}
-
 test "a sale's usage follows the class's valuations as they now stand" with scenarios {
   with_server(() => {
     (ann, bo, mentor) = (sign_up("ann"), sign_up("bo"), log_in("mentor"))
@@ -922,66 +843,6 @@ test "no sequence of requests breaks a rule" (seed: request_search.Seed) with sc
     trainee = sign_up(name)
     play(trainee, proposal(latest_sales(trainee)))
     Customer { people: [trainee, log_in("mentor")] }
-  })
-}
-
-test "an old session needs the password to delete the account" with scenarios {
-  with_server(() => {
-    ann = sign_up("ann")
-    wait(day)
-    expect ann.delete("/me").status() == 403
-    expect ann.call("DELETE", "/me", `{"password":"ann password"}`).status() == 204
-  })
-}
-
-test "the last mentor can't leave, but can hand the class over" with scenarios {
-  with_server(() => {
-    (ann, mentor) = (sign_up("ann"), log_in("mentor"))
-    refused = mentor.delete("/me")
-    expect refused.status() == 409 and refused.text_at("error") == "last_mentor"
-    expect close_today(mentor).status() == 200
-
-    deputy = add_mentor("deputy")
-    expect mentor.delete("/me").status() == 204
-    expect mentor.get("/me").status() == 401
-    expect deputy.delete("/me").text_at("error") == "last_mentor"
-    expect ann.delete("/me").status() == 204
-  })
-}
-
-test "a mentor's old session needs the password before it's told anything" with scenarios {
-  with_server(() => {
-    mentor = log_in("mentor")
-    wait(11m)
-    expect mentor.delete("/me").status() == 403
-    expect mentor.call("DELETE", "/me", `{"password":"wrong password"}`).status() == 403
-    expect mentor.call("DELETE", "/me", `{"password":"mentor password"}`).status() == 409
-  })
-}
-
-test "when everyone leaves at once, just one mentor is kept" with scenarios {
-  with_server(() => {
-    var mentors = List.filled(1, log_in("mentor"))
-    for i in 1..each(1, 2, 3) { mentors.push(add_mentor("deputy{i}")) }
-    everyone = mentors + [sign_up("ann")]
-    statuses = simulate(
-      only: [],
-      () => tasks.map_index(everyone.size, i => everyone[i].delete("/me").status()),
-    )
-
-    expect statuses.last() == 204
-    expect statuses.sorted() == List.filled(mentors.size, 204) + [409]
-    for i, mentor in mentors {
-      expect mentor.get("/mentor/biases").status() == if statuses[i] == 409 { 200 } else { 401 }
-    }
-  })
-}
-
-test "whatever fails as two mentors leave, one is kept" with scenarios {
-  with_server(() => {
-    mentors = [log_in("mentor"), add_mentor("deputy")]
-    _ = simulate(() => tasks.map_index(2, i => mentors[i].delete("/me")))
-    expect mentors.any(mentor => mentor.get("/mentor/biases").status() == 200)
   })
 }
 

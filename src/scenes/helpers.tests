@@ -129,3 +129,9 @@ pub fn play_figure(trainee: TestClient, dollars: Int) {
 pub fn close_today(mentor: TestClient) -> Reply {
   mentor.post("/days/{mentor.get("/today").int_at("day")}/close", "")
 }
+
+// A sale's `times_used` and `last_used_day`, as in "2 and 31".
+pub fn usage_of(client: TestClient, id: Int) -> Text {
+  reply = client.get("/sales/{id}")
+  "{reply.int_at("times_used")} and {reply.json_at("last_used_day")}"
+}
