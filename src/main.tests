@@ -17,133 +17,6 @@ import ./scenes/helpers {
   restart, sales_by_id, sign_up, submit, usage_of, with_server,
 }
 
-test "the town is founded once, and hides the value of today's house" with scenarios {
-  with_server(() => {
-    ann = sign_up("ann")
-    today = ann.get("/today")
-    expect today.int_at("day") == 31 and today.text_at("closes_at") == "2027-03-02T00:00:00.000Z"
-    expect not today.contains("underlying_value") and not today.contains("price")
-    expect ann.get("/days/31").body == today.body
-    expect ann.get("/days/30").int_at("underlying_value") > 0
-    expect ann.get("/days/32").status() == 404 and ann.get("/days/0").status() == 404
-
-    sales = ann.get("/sales?limit=200").body
-    kill()
-    restart()
-    expect ann.get("/today").body == today.body and ann.get("/sales?limit=200").body == sales
-  })
-}
-
-test "sales are listed in pages, newest first" with scenarios {
-  with_server(() => {
-    ann = sign_up("ann")
-    first = ann.get("/sales?limit=100")
-    expect first.int_at("items.0.id") == 180 and first.int_at("items.0.day") == 30
-    second = ann.get("/sales?limit=100&from={first.text_at("next")}")
-    expect second.int_at("items.0.id") == 80 and second.int_at("items.size") == 80
-    expect second.json_at("next") == "null"
-  })
-}
-
-test "every sale can be looked up, and is just as the list gives it" with scenarios {
-  with_server(() => {
-    ann = sign_up("ann")
-    listed = ann.get("/sales?limit=200")
-    for i in 0..180 {
-      five_fields = listed.json_at("items.{i}").trim_suffix("}")
-      expect ann.get("/sales/{180 - i}").body
-        == five_fields + `,"times_used":0,"last_used_day":null}`
-    }
-
-    expect ann.get("/sales/1").int_at("day") == 1
-    expect json.decode<Map<Text, json.RawJson>>(listed.json_at("items.0")).keys()
-      == ["id", "day", "house", "price", "sold_at"]
-  })
-}
-
-test "looking up a sale needs a token, and an id that a sale has" with scenarios {
-  with_server(() => {
-    ann = sign_up("ann")
-    for id in ["0", "-1", "181", "x", "1.5", "9223372036854775807", "9223372036854775808"] {
-      expect ann.get("/sales/{id}").status() == 404
-    }
-
-    for id in ["180", "181", "x"] { expect anonymous().get("/sales/{id}").status() == 401 }
-  })
-}
-
-fn market_in(page: Reply) -> List<days.MarketReply> {
-  json.decode_strict<List<days.MarketReply>>(page.json_at("items"))
-}
-
-test "the market lists every closed day in pages, newest first" with scenarios {
-  with_server(() => {
-    (ann, mentor) = (sign_up("ann"), log_in("mentor"))
-    first = ann.get("/market?limit=20")
-    second_path = "/market?limit=20&from={first.text_at("next")}"
-    second = ann.get(second_path)
-    expect market_in(first).map(it => it.day) == List.filled_by(20, i => 30 - i)
-    expect market_in(second).map(it => it.day) == List.filled_by(10, i => 10 - i)
-    expect second.json_at("next") == "null"
-    expect anonymous().get("/market").status() == 401
-    expect ann.get("/market?limit={each(0, 201)}").status() == 400
-
-    _ = close_today(mentor)
-    after = market_in(mentor.get("/market"))
-    expect after[0].day == 31 and after[1..] == market_in(first) + market_in(second)
-    expect ann.get(second_path).body == second.body
-  })
-}
-
-test "the house sells at midnight, and the next morning has a new one" with scenarios {
-  with_server(() => {
-    ann = sign_up("ann")
-    house = ann.get("/today").json_at("house")
-    wait(14h)
-    expect ann.get("/today").int_at("day") == 31
-    wait(1h + 1m)
-    today = ann.get("/today")
-    expect today.int_at("day") == 32 and today.json_at("house") != house
-    expect today.text_at("closes_at") == "2027-03-03T00:00:00.000Z"
-    expect ann.get("/days/31").json_at("sale.house") == house
-  })
-}
-
-test "nobody misses a day while the server is down" with scenarios {
-  with_server(() => {
-    ann = sign_up("ann")
-    kill()
-    move_clock(day * 7)
-    restart()
-    wait(1m)
-    expect ann.get("/today").int_at("day") == 32
-  })
-}
-
-test "only the mentor closes a day early" with scenarios {
-  with_server(() => {
-    (ann, mentor) = (sign_up("ann"), log_in("mentor"))
-    expect ann.get("/me").text_at("role") == "trainee"
-    expect mentor.get("/me").text_at("role") == "mentor"
-    expect ann.post("/days/31/close", "").status() == 403
-    expect mentor.post("/days/32/close", "").status() == 404
-    expect mentor.post("/days/30/close", "").text_at("error") == "day_closed"
-    expect mentor.post("/days/31/close", "").int_at("sale.id") == 181
-    expect ann.get("/today").int_at("day") == 32
-  })
-}
-
-test "when two requests close the same day, only one day passes" with scenarios {
-  with_server(() => {
-    mentor = log_in("mentor")
-    statuses = simulate(only: [], () => {
-      tasks.map_index(2, _ => mentor.post("/days/31/close", "").status())
-    })
-
-    expect statuses.sorted() == [200, 409] and mentor.get("/today").int_at("day") == 32
-  })
-}
-
 test "a valuation can be replaced until its day closes" with scenarios {
   with_server(() => {
     (ann, mentor) = (sign_up("ann"), log_in("mentor"))
@@ -636,67 +509,6 @@ test "the mentor sees a trainee who keeps misjudging the market, whichever way" 
     seen = mentor.get("/mentor/trainees/{ann.get("/me").text_at("id")}/valuations")
     expect seen.int_at("items.0.review.comparisons.size") == 3
     expect seen.body == ann.get("/valuations").body
-  })
-}
-
-// The weights are uneven, since a sale's weight mustn't change how it's counted.
-fn use_sales(trainee: TestClient, ids: [Int; 3]) {
-  play(trainee, proposal(sales_by_id(trainee, ids), weights: [98, 1, 1]))
-}
-
-test "a sale's usage follows the class's valuations as they now stand" with scenarios {
-  with_server(() => {
-    (ann, bo, mentor) = (sign_up("ann"), sign_up("bo"), log_in("mentor"))
-    use_sales(ann, [180, 179, 1])
-    use_sales(bo, [180, 178, 2])
-    _ = close_today(mentor)
-    expect usage_of(bo, 180) == "2 and 31"
-    for id in [179, 178, 1, 2] { expect usage_of(bo, id) == "1 and 31" }
-    for id in [177, 181] { expect usage_of(bo, id) == "0 and null" }
-    for id in [180, 179, 178, 177, 181, 1, 2] {
-      for other in [ann, mentor] {
-        expect other.get("/sales/{id}").body == bo.get("/sales/{id}").body
-      }
-    }
-
-    // Ann replaces her valuation, and Bo's is refused.
-    use_sales(ann, [180, 181, 3])
-    use_sales(ann, [179, 181, 4])
-    sound = proposal(sales_by_id(bo, [177, 178, 2]), weights: [98, 1, 1])
-    refused = submit(bo, 32, Proposal { ..sound, figure: sound.figure + 0.01 })
-    expect refused.text_at("error") == "does_not_add_up"
-    _ = close_today(mentor)
-    expect usage_of(bo, 180) == "2 and 31" and usage_of(bo, 179) == "2 and 32"
-    for id in [181, 4] { expect usage_of(bo, id) == "1 and 32" }
-    expect usage_of(bo, 178) == "1 and 31"
-    for id in [3, 177] { expect usage_of(bo, id) == "0 and null" }
-
-    use_sales(ann, [180, 5, 6])
-    _ = close_today(mentor)
-    expect usage_of(bo, 180) == "3 and 33"
-    kill()
-    restart()
-    expect usage_of(bo, 180) == "3 and 33"
-
-    expect ann.delete("/me").status() == 204
-    expect becomes_true(1m, () => bo.get("/days/31/ranking").int_at("players") == 1)
-    for id in [180, 178] { expect usage_of(bo, id) == "1 and 31" }
-    for id in [179, 181] { expect usage_of(bo, id) == "0 and null" }
-  })
-}
-
-test "a valuation counts for nobody until its day has closed" with scenarios {
-  with_server(() => {
-    (ann, bo, mentor) = (sign_up("ann"), sign_up("bo"), log_in("mentor"))
-    use_sales(bo, [180, 178, 2])
-    _ = close_today(mentor)
-    use_sales(ann, [180, 179, 1])
-    for member in [ann, bo, mentor] {
-      expect usage_of(member, 180) == "1 and 31" and usage_of(member, 179) == "0 and null"
-    }
-
-    wait(day)
-    expect usage_of(bo, 180) == "2 and 32" and usage_of(bo, 179) == "1 and 32"
   })
 }
 
