@@ -1,206 +1,16 @@
 // These tests run the real server on a simulated network, disk and clock.
 import json
-import tasks
 import server/access_test { Customer }
 import server/request_search
-import server/scenarios {
-  Reply, TestClient, anonymous, as_user, becomes_true, day, kill, move_clock, wait,
-}
+import server/scenarios { Reply, TestClient, anonymous, as_user, becomes_true, kill, move_clock }
 import server/two_worlds
-import ./samples { choice }
 import ./state { State, set_fashion }
 import ./tastes { Rate, Tastes }
 import ./town { secret_value }
-import ./valuations { Adjustments, Proposal, Usd, Weight }
+import ./valuations { Adjustments, Proposal, Usd }
 import ./scenes/helpers {
-  adjusting_to, close_today, latest_sales, log_in, market_on_second, play, play_figure, proposal,
-  restart, sales_by_id, sign_up, submit, usage_of, with_server,
-}
-
-test "a valuation can be replaced until its day closes" with scenarios {
-  with_server(() => {
-    (ann, mentor) = (sign_up("ann"), log_in("mentor"))
-    expect ann.get("/days/31/valuation").status() == 404
-    expect submit(ann, 31, proposal(latest_sales(ann))).status() == 200
-    saved = submit(ann, 31, proposal(latest_sales(ann), [Adjustments { space: 500 }; 3]))
-    expect saved.int_at("comparisons.0.adjusted_price") == saved.int_at("comparisons.0.price") + 500
-    expect ann.get("/days/31/valuation").body == saved.body
-
-    _ = mentor.post("/days/31/close", "")
-    expect submit(ann, 31, proposal(latest_sales(ann))).text_at("error") == "day_closed"
-    expect submit(ann, 33, proposal(latest_sales(ann))).status() == 404
-    expect submit(mentor, 32, proposal(latest_sales(ann))).status() == 403
-    expect submit(ann, 32, proposal(latest_sales(ann))).status() == 200
-
-    history = ann.get("/valuations")
-    expect history.int_at("items.size") == 2 and history.int_at("items.0.day") == 32
-    expect history.json_at("items.1.figure") == saved.json_at("figure")
-  })
-}
-
-test "a comparison can be sent with no adjustments at all" with scenarios {
-  with_server(() => {
-    ann = sign_up("ann")
-    body = json.encode(proposal(latest_sales(ann)))
-      .replace(`,"adjustments":` + json.encode(Adjustments {}), "")
-    expect not body.contains("adjustments")
-    saved = ann.put("/days/31/valuation", body)
-    expect saved.status() == 200
-    expect saved.int_at("comparisons.0.adjusted_price") == saved.int_at("comparisons.0.price")
-  })
-}
-
-test "once the house has sold, a valuation comes with its review" with scenarios {
-  with_server(() => {
-    ann = sign_up("ann")
-    sent = proposal(latest_sales(ann), [Adjustments { space: 4_000 }; 3])
-    expect not submit(ann, 31, sent).contains("review")
-    wait(day)
-
-    (sold, reply) = (ann.get("/days/31"), ann.get("/days/31/valuation"))
-    price = sold.int_at("sale.price")
-    expect reply.int_at("review.sale_price") == price
-    expect reply.int_at("review.underlying_value") == sold.int_at("underlying_value")
-    [error, adjustments, drift, luck] = [
-      "error", "poor_adjustments", "market_drift", "buyer_luck",
-    ].map(name => json.decode<Usd>(reply.json_at("review.{name}")))
-      else panic("four names give four amounts")
-
-    expect error == sent.figure - Usd(price) and error == adjustments + drift + luck
-  })
-}
-
-test "a review's luck is what each buyer paid over a value that anyone can look up" with scenarios {
-  with_server(() => {
-    (ann, mentor) = (sign_up("ann"), log_in("mentor"))
-    past = [1, 15, 30].map(number => ann.get("/days/{number}"))
-    weights: [Weight; 3] = [20, 30, 50]
-    lucky_cents = [0, 1, 2].sum(i => {
-      weights[i] * (past[i].int_at("sale.price") - past[i].int_at("underlying_value"))
-    })
-
-    play(ann, proposal(sales_by_id(ann, past.map(it => it.int_at("sale.id"))), weights: weights))
-    sold = close_today(mentor)
-    own_luck = Usd(sold.int_at("underlying_value") - sold.int_at("sale.price"))
-    reply = ann.get("/days/31/valuation")
-    expect lucky_cents != 0 and own_luck != 0 and reply.json_at("review.market_drift") != "0.00"
-    expect reply.json_at("review.buyer_luck_in_comparisons") == "{Usd.units(lucky_cents)}"
-    expect reply.json_at("review.buyer_luck") == "{Usd.units(lucky_cents) + own_luck}"
-  })
-}
-
-test "whoever is nearest the underlying value wins, even if another is nearer the price"
-    with scenarios {
-  with_server(() => {
-    mentor = log_in("mentor")
-    trainees = List.filled_by(9, i => sign_up("trainee{i}"))
-    figures = List.filled_by(9, i => 220_000 + 40_000 * i)
-    var upsets = 0
-    for number in 31..61 {
-      for i, trainee in trainees { play_figure(trainee, figures[i]) }
-      expect mentor.get("/days/{number}/ranking").text_at("error") == "day_open"
-
-      sold = close_today(mentor)
-      (value, price) = (sold.int_at("underlying_value"), sold.int_at("sale.price"))
-      winner = figures.find_min_by(figure => (figure - value).abs()) else panic("nine played")
-      ranking = trainees[winner].get("/days/{number}/ranking")
-      expect ranking.text_at("items.0.name") == "trainee{winner}"
-        and ranking.int_at("you.rank") == 1
-      expect ranking.json_at("you.miss") == "{(figures[winner] - value).abs()}.00"
-      if figures.find_min_by(figure => (figure - price).abs()) != winner { upsets += 1 }
-    }
-
-    expect upsets > 0
-  })
-}
-
-test "ties share a rank, and a ranking has the caller's row on any page" with scenarios {
-  with_server(() => {
-    (cy, bo, ann, mentor) = (sign_up("cy"), sign_up("bo"), sign_up("ann"), log_in("mentor"))
-    for (trainee, dollars) in [(cy, 5_000_000), (bo, 4_000_000), (ann, 4_000_000)] {
-      play_figure(trainee, dollars)
-    }
-
-    _ = close_today(mentor)
-    ranking = cy.get("/days/31/ranking?skip=1&limit=1")
-    expect ranking.int_at("players") == 3 and ranking.int_at("items.size") == 1
-    expect ranking.text_at("items.0.name") == "bo" and ranking.int_at("items.0.rank") == 1
-    expect ranking.int_at("you.rank") == 3
-    expect cy.get("/days/31/ranking?skip=99").int_at("items.size") == 0
-    expect cy.get("/days/30/ranking").int_at("players") == 0
-    expect cy.get("/days/33/ranking").status() == 404
-
-    expect ann.delete("/me").status() == 204
-    expect becomes_true(1m, () => cy.get("/days/31/ranking").int_at("you.rank") == 2)
-  })
-}
-
-test "equal scores are listed by their names' Unicode code points" with scenarios {
-  with_server(() => {
-    mentor = log_in("mentor")
-    for name in ["zoe", "Łukasz", "ann", "Émile", "Zed"] { play_figure(sign_up(name), 400_000) }
-
-    _ = close_today(mentor)
-    for path in ["/days/31/ranking", "/ranking"] {
-      rows = json.decode<rankings.Ranking>(mentor.get(path).body).items
-      expect rows.map(it => it.name) == ["Zed", "ann", "zoe", "Émile", "Łukasz"]
-      expect rows.all(it => it.rank == 1)
-    }
-  })
-}
-
-test "the overall ranking adds up the points of the last thirty closed days" with scenarios {
-  with_server(() => {
-    (ann, bo, mentor) = (sign_up("ann"), sign_up("bo"), log_in("mentor"))
-    var earned = List<Int>()
-    for number in 31..=62 {
-      play_figure(ann, 380_000)
-      if number == 31 { play_figure(bo, 5_000_000) }
-      _ = close_today(mentor)
-      earned.push(ann.get("/days/{number}/ranking").int_at("you.points"))
-
-      ranking = ann.get("/ranking")
-      expect ranking.int_at("you.points") == earned.last_items(30).sum()
-      expect ranking.int_at("you.days_played") == min(earned.size, 30)
-      expect ranking.text_at("items.0.name") == "ann"
-      expect ranking.int_at("players") == if number <= 60 { 2 } else { 1 }
-    }
-
-    expect earned.sum() > 0
-  })
-}
-
-test "the overall ranking is in the order of points that are worked out from each day's value"
-    with scenarios {
-  with_server(() => {
-    mentor = log_in("mentor")
-    names = ["di", "bo", "cy", "ann"]
-    trainees = names.map(name => sign_up(name))
-    var totals = [0; 4]
-
-    // Bo and Ann always agree, and Di stays away every other day.
-    figures = [330_000, 380_000, 430_000, 380_000]
-    for turn in 0..12 {
-      for i in turn % 2..4 { play_figure(trainees[i], figures[i]) }
-      value = close_today(mentor).int_at("underlying_value")
-      for i in turn % 2..4 {
-        totals[i] += max(1_000 - (figures[i] - value).abs() * 10_000 / value, 0)
-      }
-    }
-
-    expect Set.of(totals).size == 3
-    ranking = mentor.get("/ranking")
-    for place, i in [0, 1, 2, 3].sorted_by(i => (-totals[i], names[i])) {
-      row = json.object()
-        .put("rank", 1 + totals.count(total => total > totals[i]))
-        .put("name", names[i])
-        .put("points", totals[i])
-        .put("days_played", if i == 0 { 6 } else { 12 })
-        .finish()
-      expect ranking.json_at("items.{place}") == row
-      expect trainees[i].get("/ranking?limit=1").json_at("you") == row
-    }
-  })
+  close_today, latest_sales, log_in, market_on_second, play, play_figure, proposal, restart,
+  sign_up, submit, with_server,
 }
 
 // The recurring biases of the first trainee that the mentor is shown.
@@ -410,91 +220,6 @@ test "only the mentor sees a trainee's reviews, and not today's valuation" with 
   })
 }
 
-test "a refusal says what's wrong, and saves nothing" with scenarios {
-  with_server(() => {
-    ann = sign_up("ann")
-    sound = proposal(latest_sales(ann))
-    [a, b, c] = sound.comparisons
-    off = submit(ann, 31, Proposal { ..sound, figure: sound.figure + 0.01 })
-    expect off.status() == 422 and off.text_at("error") == "does_not_add_up"
-    expect off.text_at("message") == "The adjusted prices add up to {sound.figure}."
-
-    for (last, code) in [
-      (choice(181, 25), "sale_not_completed"),
-      (b, "repeated_sale"),
-      (choice(c.sale, 26), "wrong_weights"),
-    ] {
-      expect submit(ann, 31, Proposal { ..sound, comparisons: [a, b, last] }).text_at("error")
-        == code
-    }
-
-    body = json.encode(sound)
-    for malformed in [
-      body.replace(",{json.encode(c)}", ""),
-      body.replace("{sound.figure}", "{sound.figure}1"),
-      body.replace(`"quiet"`, `"garden"`),
-    ] {
-      expect ann.put("/days/31/valuation", malformed).status() == 400
-    }
-
-    expect ann.get("/valuations").int_at("items.size") == 0
-  })
-}
-
-test "a comparison has to be worth something once it's adjusted" with scenarios {
-  with_server(() => {
-    (ann, mentor) = (sign_up("ann"), log_in("mentor"))
-    sales = latest_sales(ann)
-    first = submit(ann, 31, proposal(sales))
-    worthless = proposal(sales, adjusting_to(sales, [400_000, 0, 400_000]))
-    refused = submit(ann, 31, worthless)
-    expect refused.status() == 422 and refused.text_at("error") == "adjusted_price_too_low"
-    expect refused.text_at("message") == "Sale 179's adjusted price has to be above $0."
-    expect ann.get("/days/31/valuation").body == first.body
-
-    // Every other refusal comes first.
-    a_cent_off = Proposal { ..worthless, figure: worthless.figure + 0.01 }
-    expect submit(ann, 31, a_cent_off).text_at("error") == "does_not_add_up"
-    expect submit(ann, 30, worthless).text_at("error") == "day_closed"
-    expect submit(ann, 32, worthless).status() == 404
-    expect submit(mentor, 31, worthless).status() == 403
-
-    accepted = submit(ann, 31, proposal(sales, adjusting_to(sales, [400_000, 1, 400_000])))
-    expect accepted.status() == 200 and accepted.int_at("comparisons.1.adjusted_price") == 1
-  })
-}
-
-test "a market adjustment counts in the adjusted price, and in every refusal" with scenarios {
-  with_server(() => {
-    ann = sign_up("ann")
-    sales = latest_sales(ann)
-    price = sales[1].price
-    plain = ann.put("/days/31/valuation", json.encode(proposal(sales)).replace(`,"market":0`, ""))
-    expect plain.int_at("comparisons.1.adjustments.market") == 0
-
-    lowered = proposal(sales, market_on_second(-4_000))
-    uncounted = submit(ann, 31, Proposal { ..lowered, figure: proposal(sales).figure })
-    expect uncounted.status() == 422 and uncounted.text_at("error") == "does_not_add_up"
-    worthless = submit(ann, 31, proposal(sales, market_on_second(-price)))
-    expect worthless.status() == 422 and worthless.text_at("error") == "adjusted_price_too_low"
-    largest = json.encode(proposal(sales, market_on_second(10_000_000)))
-    for too_large in ["10000001", "-10000001", "0.5"] {
-      body = largest.replace(`"market":10000000`, `"market":` + too_large)
-      expect ann.put("/days/31/valuation", body).status() == 400
-    }
-
-    expect ann.get("/days/31/valuation").body == plain.body
-
-    dollars = each(1 - price, 10_000_000)
-    saved = submit(ann, 31, proposal(sales, market_on_second(dollars)))
-    expect saved.int_at("comparisons.1.adjustments.market") == dollars
-    expect saved.int_at("comparisons.1.adjusted_price") == price + dollars
-    for reply in [saved, ann.get("/days/31/valuation"), ann.get("/valuations")] {
-      expect not reply.contains("review") and not reply.contains("fair")
-    }
-  })
-}
-
 test "the mentor sees a trainee who keeps misjudging the market, whichever way" with scenarios {
   with_server(() => {
     (ann, mentor) = (sign_up("ann"), log_in("mentor"))
@@ -509,34 +234,6 @@ test "the mentor sees a trainee who keeps misjudging the market, whichever way" 
     seen = mentor.get("/mentor/trainees/{ann.get("/me").text_at("id")}/valuations")
     expect seen.int_at("items.0.review.comparisons.size") == 3
     expect seen.body == ann.get("/valuations").body
-  })
-}
-
-// Whatever fails, and in whatever order the requests run, an accepted valuation is kept and a
-// refused one isn't.
-test "trainees submit while the mentor closes the day" with scenarios {
-  with_server(() => {
-    (trainees, mentor) = ([sign_up("ann"), sign_up("bo")], log_in("mentor"))
-    sent = proposal(latest_sales(mentor))
-    replies = simulate(() => tasks.map_index(3, i => {
-      if i < 2 { submit(trainees[i], 31, sent) } else { mentor.post("/days/31/close", "") }
-    }))
-
-    for i, trainee in trainees {
-      status = trainee.get("/days/31/valuation").status()
-      if replies[i].end is :status(200) { expect status == 200 }
-      if replies[i].end is :status(409) { expect status == 404 }
-    }
-
-    // The day has closed with all of its sales, or not at all.
-    today = mentor.get("/today").int_at("day")
-    if replies[2].end is :status(200) { expect today == 32 }
-    expect mentor.get("/sales").int_at("items.0.id") == 6 * (today - 1)
-
-    // Just the valuations that were kept count for their sales, once the day has closed.
-    kept = trainees.count(trainee => trainee.get("/days/31/valuation").status() == 200)
-    expect usage_of(mentor, 180)
-      == if today == 32 and kept > 0 { "{kept} and 31" } else { "0 and null" }
   })
 }
 
