@@ -5,7 +5,7 @@ import settings
 import web
 
 pub const mentor_name = "mentor"
-const password = "a long password"
+const usual_password = "a long password"
 
 data Login is Json { name: Text, password: Text }
 data Joined is Json { token: Text }
@@ -18,7 +18,7 @@ pub fn start() -> exec.Child {
     error: :inherit,
     settings: [
       exec.EnvVar { name: "MENTOR_NAME", value: mentor_name },
-      exec.EnvVar { name: "MENTOR_PASSWORD", value: password },
+      exec.EnvVar { name: "MENTOR_PASSWORD", value: usual_password },
     ],
     overrides: exec.any_environment(),
   }
@@ -29,7 +29,7 @@ pub fn start() -> exec.Child {
 }
 
 // `path` is /join or /login.
-pub fn sign_in(path: Url, name: Str) -> web.Client {
+pub fn sign_in(path: Url, name: Str, password: Str = usual_password) -> web.Client {
   url = settings.url("URL") else panic("URL isn't set")
   var api = web.Client { site: web.site(url) }
   token = api.post_json<Joined>(path, json.encode(Login { name, password })).token
