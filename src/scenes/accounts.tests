@@ -1,9 +1,10 @@
 // Joining, logging in and leaving, and how a class gets its mentors and keeps one.
 import json
 import tasks
-import server/scenarios { BodyType, Reply, anonymous, as_user, day, kill, wait }
+import server/scenarios { BodyType, Reply, anonymous, as_user, becomes_true, day, kill, wait }
 import ./helpers {
-  add_mentor, close_today, log_in, login_status, restart, send_password, sign_up, with_server,
+  add_mentor, close_today, latest_sales, log_in, login_status, play_figure, proposal, restart,
+  send_password, sign_up, submit, usage_of, with_server,
 }
 
 // ## Any member
@@ -40,12 +41,42 @@ test "logging in sends what joining does, with the role as a word" with scenario
   })
 }
 
+test "logging out ends that session and no other, and /healthz needs none" with scenarios {
+  with_server(() => {
+    (leaving, staying) = (sign_up("ann"), log_in("ann"))
+    saved = submit(leaving, 31, proposal(latest_sales(leaving)))
+    expect saved.status() == 200
+    expect leaving.post("/logout", "").status() == 204
+    expect leaving.get("/me").status() == 401
+    expect staying.get("/days/31/valuation").body == saved.body
+    expect anonymous().get("/healthz").status() == 200
+  })
+}
+
 test "an old session needs the password to delete the account" with scenarios {
   with_server(() => {
     ann = sign_up("ann")
     wait(day)
     expect ann.delete("/me").status() == 403
     expect ann.call("DELETE", "/me", `{"password":"ann password"}`).status() == 204
+  })
+}
+
+test "whoever takes a leaver's name gets nothing of theirs" with scenarios {
+  with_server(() => {
+    (ann, mentor) = (sign_up("ann"), log_in("mentor"))
+    old_id = ann.get("/me").text_at("id")
+    play_figure(ann, 400_000)
+    _ = close_today(mentor)
+    expect usage_of(mentor, 180) == "1 and 31"
+    expect ann.delete("/me").status() == 204
+    expect becomes_true(1m, () => usage_of(mentor, 180) == "0 and null")
+
+    newcomer = sign_up("ann")
+    expect newcomer.get("/me").text_at("id") != old_id
+    expect newcomer.get("/valuations").int_at("items.size") == 0
+    expect newcomer.get("/ranking").int_at("players") == 0
+    expect mentor.get("/mentor/trainees/{old_id}/valuations").status() == 404
   })
 }
 

@@ -130,6 +130,18 @@ pub fn close_today(mentor: TestClient) -> Reply {
   mentor.post("/days/{mentor.get("/today").int_at("day")}/close", "")
 }
 
+// ## Reading replies
+
+// That field of each item in a list, as JSON, for each page of two in turn.
+pub fn pages_of(client: TestClient, path: Str, field: Str) -> List<List<Text>> {
+  var pages = List<List<Text>>(), page = client.get("{path}?limit=2")
+  loop {
+    pages.push(List.filled_by(page.int_at("items.size"), i => page.json_at("items.{i}.{field}")))
+    if page.json_at("next") == "null" { return pages }
+    page = client.get("{path}?limit=2&from={page.text_at("next")}")
+  }
+}
+
 // A sale's `times_used` and `last_used_day`, as in "2 and 31".
 pub fn usage_of(client: TestClient, id: Int) -> Text {
   reply = client.get("/sales/{id}")

@@ -4,11 +4,11 @@ import server/scenarios { TestClient, becomes_true }
 import /src/routes/days { SaleReply }
 import /src/valuations { Adjustments }
 import ./helpers {
-  close_today, latest_sales, log_in, market_on_second, play, play_figure, proposal, sign_up,
-  with_server,
+  close_today, latest_sales, log_in, market_on_second, pages_of, play, play_figure, proposal,
+  sign_up, with_server,
 }
 
-// ## Reviews
+// ## Trainees and their reviews
 
 test "only the mentor sees a trainee's reviews, and not today's valuation" with scenarios {
   with_server(() => {
@@ -25,6 +25,15 @@ test "only the mentor sees a trainee's reviews, and not today's valuation" with 
     for route in [path, "/mentor/trainees", "/mentor/biases"] {
       expect bo.get(route).status() == 403
     }
+  })
+}
+
+test "the class is listed in pages, each trainee once and the mentor never" with scenarios {
+  with_server(() => {
+    ids = ["ann", "bo", "cy"].map(name => sign_up(name).get("/me").json_at("id"))
+    pages = pages_of(log_in("mentor"), "/mentor/trainees", "id")
+    expect pages.map(page => page.size) == [2, 1]
+    expect pages.flat_map(page => page).sorted() == ids.sorted()
   })
 }
 

@@ -50,6 +50,25 @@ test "ties share a rank, and a ranking has the caller's row on any page" with sc
   })
 }
 
+test "whoever didn't play has no row, and a ranking's page has to be in range" with scenarios {
+  with_server(() => {
+    (ann, bo, mentor) = (sign_up("ann"), sign_up("bo"), log_in("mentor"))
+    play_figure(ann, 400_000)
+    _ = close_today(mentor)
+    for member in [bo, mentor] {
+      for path in ["/ranking", "/days/31/ranking"] {
+        ranking = member.get(path)
+        expect ranking.int_at("players") == 1 and not ranking.body.contains(`"you"`)
+        for query in ["limit=0", "limit=201", "skip=-1"] {
+          expect member.get("{path}?{query}").status() == 400
+        }
+      }
+    }
+
+    expect mentor.get("/valuations").body == `{"items":[],"next":null}`
+  })
+}
+
 test "equal scores are listed by their names' Unicode code points" with scenarios {
   with_server(() => {
     mentor = log_in("mentor")

@@ -57,6 +57,23 @@ test "every start that has MENTOR_RESET ends the mentor's sessions, and no other
   })
 }
 
+test "MENTOR_RESET can be turned on or off by a word" with scenarios {
+  with_server(() => {
+    for (word, status) in [
+      ("false", 200),
+      ("no", 200),
+      ("off", 200),
+      ("true", 401),
+      ("yes", 401),
+      ("on", 401),
+    ] {
+      session = log_in("mentor")
+      restart(reset: word)
+      expect session.get("/me").status() == status
+    }
+  })
+}
+
 test "repeating a request from before a reset opens nothing" with scenarios {
   with_server(() => {
     thief = anonymous().with_header("idempotency-key", "first")
@@ -129,6 +146,14 @@ test "a reset that can't be done says why, and changes no account" with scenario
         expect login_status(member, "the second password") == 401
       }
     }
+  })
+}
+
+test "a MENTOR_RESET that's neither on nor off stops the start" with scenarios {
+  with_server(() => {
+    session = log_in("mentor")
+    expect refused_restart(reset: "maybe").contains("MENTOR_RESET")
+    expect session.get("/me").status() == 200
   })
 }
 

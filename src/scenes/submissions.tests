@@ -5,8 +5,8 @@ import server/scenarios { day, wait }
 import /src/samples { choice }
 import /src/valuations { Adjustments, Proposal, Usd, Weight }
 import ./helpers {
-  adjusting_to, close_today, latest_sales, log_in, market_on_second, play, proposal, sales_by_id,
-  sign_up, submit, usage_of, with_server,
+  adjusting_to, close_today, latest_sales, log_in, market_on_second, pages_of, play, play_figure,
+  proposal, sales_by_id, sign_up, submit, usage_of, with_server,
 }
 
 // ## Submitting
@@ -41,6 +41,21 @@ test "a comparison can be sent with no adjustments at all" with scenarios {
     saved = ann.put("/days/31/valuation", body)
     expect saved.status() == 200
     expect saved.int_at("comparisons.0.adjusted_price") == saved.int_at("comparisons.0.price")
+  })
+}
+
+test "valuations are listed in pages, newest first, and the mentor's leave out today"
+    with scenarios {
+  with_server(() => {
+    (ann, mentor) = (sign_up("ann"), log_in("mentor"))
+    for number in 31..=34 {
+      play_figure(ann, 400_000)
+      if number < 34 { _ = close_today(mentor) }
+    }
+
+    expect pages_of(ann, "/valuations", "day") == [["34", "33"], ["32", "31"]]
+    expect pages_of(mentor, "/mentor/trainees/{ann.get("/me").text_at("id")}/valuations", "day")
+      == [["33", "32"], ["31"]]
   })
 }
 
@@ -102,6 +117,33 @@ test "a refusal says what's wrong, and saves nothing" with scenarios {
     }
 
     expect ann.get("/valuations").int_at("items.size") == 0
+  })
+}
+
+test "weights or a figure that are out of range leave the saved valuation as it was"
+    with scenarios {
+  with_server(() => {
+    ann = sign_up("ann")
+    sales = latest_sales(ann)
+    sound = proposal(sales)
+    saved = submit(ann, 31, sound)
+    expect saved.status() == 200
+
+    // A Proposal can't hold these weights or this figure, so they're put into its JSON.
+    body = json.encode(proposal(sales, weights: [20, 30, 50]))
+    for (a, b, c) in [(0, 50, 50), (99, 1, 1), (-1, 51, 50)] {
+      sent = body
+        .replace(`"weight":50`, "\"weight\":{c}")
+        .replace(`"weight":30`, "\"weight\":{b}")
+        .replace(`"weight":20`, "\"weight\":{a}")
+      expect ann.put("/days/31/valuation", sent).status() == 400
+    }
+
+    too_heavy = submit(ann, 31, proposal(sales, weights: [98, 1, 2]))
+    expect too_heavy.status() == 422 and too_heavy.text_at("error") == "wrong_weights"
+    worth_nothing = json.encode(sound).replace("{sound.figure}", "0")
+    expect ann.put("/days/31/valuation", worth_nothing).status() == 400
+    expect ann.get("/days/31/valuation").body == saved.body
   })
 }
 
