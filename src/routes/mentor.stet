@@ -3,8 +3,9 @@ import error
 import json { Json }
 import server/http { Request, Staff }
 import server/verbs { Verbs }
-import /src/biases { Bias, Recurrence, recent_valuations }
+import /src/biases { Bias }
 import /src/houses { Feature }
+import /src/recurring_biases { Recurrence, recent_valuations }
 import /src/reviews
 import /src/state { database, Entry, State }
 import /src/town { Town }
@@ -66,7 +67,7 @@ fn Habits.new(shown: [List<Bias>]) -> Habits {
     }
   }
 
-  Habits { reviewed: shown.size, recurring: biases.recurring(shown) }
+  Habits { reviewed: shown.size, recurring: recurring_biases.recurring(shown) }
 }
 
 pub data SharedBias { bias: Text, trainees: Int }
