@@ -14,6 +14,12 @@ pub type Bias =
   | stale_sales      // The market had moved a long way since the chosen sales, uncorrected.
   | eccentric_sales  // The chosen sales' buyers paid far from their values.
 
+// The claims on `recurring` won't be proved if one is missing.
+pub const all_biases: List<Bias> = Feature.all.map(it => Bias.overvalues(it))
+  + Feature.all.map(it => Bias.undervalues(it))
+  + Feature.all.map(it => Bias.inconsistent(it))
+  + [Bias.misjudges_market, :adjusts_high, :adjusts_low, :stale_sales, :eccentric_sales]
+
 pub fn Bias.code(self) -> Text {
   match self {
     :overvalues(feature) => "overvalues_{feature.name}"

@@ -127,9 +127,5 @@ test "a misjudged market is listed after the features, and changes none of their
 
 // The mentor's counts go by these names.
 test "each bias has a name of its own" {
-  all = Feature.all.map(it => Bias.overvalues(it))
-    + Feature.all.map(it => Bias.undervalues(it))
-    + Feature.all.map(it => Bias.inconsistent(it))
-    + [Bias.misjudges_market, :adjusts_high, :adjusts_low, :stale_sales, :eccentric_sales]
-  expect Set.of(all.map(bias => bias.code())).size == 17
+  expect all_biases.size == 17 and Set.of(all_biases.map(bias => bias.code())).size == 17
 }

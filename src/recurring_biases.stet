@@ -1,92 +1,92 @@
 // Which biases recur in a trainee's recent reviews.
-import ./biases { Bias }
+import ./biases { Bias, all_biases }
 import ./houses { Feature }
 
-// A new valuation pushes the oldest out, so a habit that's been dropped stops being reported.
-pub const recent_valuations = 10
-const min_recurrences = 3
-const min_misjudged_reviews = 5
+// A new review pushes the oldest out, so a bias that's been dropped stops being reported.
+pub const recent_reviews = 10
+const min_lead_over_opposite = 3
+const min_reviews_about_feature = 5
 
-pub data Recurrence { bias: Bias, times: Int }
+pub data RecurringBias { bias: Bias, times: Int }
 
 // `recent` has the biases of each of a trainee's recent reviews. The commonest come first.
-pub fn recurring(recent: [List<Bias>]) -> List<Recurrence> {
-  spec shown = recent.flat_map(it => it)
+pub fn recurring(recent: [List<Bias>]) -> List<RecurringBias> {
+  spec all_shown = recent.flat_map(it => it)
   claim every it in result {
-    if it.bias is :inconsistent(feature) and keeps_wavering(feature, recent) {
+    if it.bias is :inconsistent(feature) and recurs_as_inconsistent(feature, recent) {
       it.times == reviews_about(feature, recent)
     } else {
-      it.times == shown.count(other => other == it.bias) and keeps_returning(it.bias, shown)
+      it.times == all_shown.count(other => other == it.bias) and recurs_by_lead(it.bias, all_shown)
     }
   }
 
-  claim every bias in shown {
-    if keeps_returning(bias, shown) {
+  claim every bias in all_shown {
+    if recurs_by_lead(bias, all_shown) {
       any it in result { it.bias == bias }
     }
   }
 
   claim every feature: Feature {
-    if keeps_wavering(feature, recent) {
+    if recurs_as_inconsistent(feature, recent) {
       any it in result { it.bias == :inconsistent(feature) }
     }
   }
 
-  steady = steady_habits(recent.flat_map(it => it))
-  wavering = Feature.all.filter_map(feature => wavering_habit(feature, recent, steady))
-  (steady + wavering).sorted_by(it => (-it.times, it.bias.code()))
-}
-
-// Opposite mistakes on different days mustn't hide a feature that's often misjudged.
-fn wavering_habit(feature: Feature, recent: [List<Bias>], steady: [Recurrence]) -> Recurrence? {
-  claim (result is not none)
-    == (reviews_about(feature, recent) >= 5 and not steady.any(it => it.bias.is_about(feature)))
-  claim if result is some(it) {
-    it.bias == :inconsistent(feature) and it.times == reviews_about(feature, recent)
+  shown = recent.flat_map(it => it)
+  var found = List<RecurringBias>()
+  for bias in all_biases {
+    times = times_recurring(bias, recent, shown) else continue
+    found.push(RecurringBias { bias, times })
   }
 
-  if steady.any(it => it.bias.feature() == feature) { return none }
-  times = recent.count(review => review.any(bias => bias.feature() == feature))
-  if times < min_misjudged_reviews { return none }
-  Recurrence { bias: :inconsistent(feature), times }
+  found.sorted_by(it => (-it.times, it.bias.code()))
 }
 
-// `shown` has several reviews' biases, run together. One is a steady habit if it's there at least
-// three times more than its opposite.
-fn steady_habits(shown: [Bias]) -> List<Recurrence> {
-  claim every it in result {
-    it.times == shown.count(other => other == it.bias) and keeps_returning(it.bias, shown)
-  }
-
-  claim every bias in shown {
-    if keeps_returning(bias, shown) {
-      any it in result { it.bias == bias }
+// How many reviews count toward a bias, or none if it doesn't recur. `shown` is `recent` run
+// together.
+fn times_recurring(bias: Bias, recent: [List<Bias>], shown: [Bias]) -> Int? {
+  proved require shown == recent.flat_map(it => it)
+  claim result
+    == if bias is :inconsistent(feature) and recurs_as_inconsistent(feature, recent) {
+      some(reviews_about(feature, recent))
+    } else if recurs_by_lead(bias, shown) {
+      some(shown.count(it => it == bias))
+    } else {
+      none
     }
-  }
 
-  distinct = Set.of(shown).keys()
-  found = distinct.filter_map(bias => {
-    times = shown.count(it => it == bias)
-    opposed = shown.count(it => it == bias.opposite())
-    if times - opposed >= min_recurrences { Recurrence { bias, times } } else { none }
-  })
+  if leads_opposite(bias, shown) { return shown.count(it => it == bias) }
 
-  prove every bias in shown { distinct.has(bias) }
-
-  found
+  // Mistakes about a feature that leave neither direction in the lead are inconsistent too, so
+  // that opposite ones on different days can't hide each other.
+  :inconsistent(feature) = bias else return none
+  if leads_opposite(:overvalues(feature), shown) { return none }
+  if leads_opposite(:undervalues(feature), shown) { return none }
+  times = recent.count(review => review.any(it => it.feature() == feature))
+  if times >= min_reviews_about_feature { times } else { none }
 }
 
-spec fn keeps_returning(bias: Bias, shown: [Bias]) -> Bool {
+fn leads_opposite(bias: Bias, shown: [Bias]) -> Bool {
+  claim result == recurs_by_lead(bias, shown)
+
+  opposite = bias.opposite()
+  shown.count(it => it == bias) - shown.count(it => it == opposite) >= min_lead_over_opposite
+}
+
+// ## What it means to recur
+// These follow README.md, and are kept apart from the code that they judge.
+
+spec fn recurs_by_lead(bias: Bias, shown: [Bias]) -> Bool {
   shown.count(it => it == bias) - shown.count(it => it == bias.opposite()) >= 3
 }
 
-// Five reviews show a bias about the feature, though none of its three keeps returning.
-spec fn keeps_wavering(feature: Feature, recent: [List<Bias>]) -> Bool {
+// Five reviews show a bias about the feature, though none of its three recurs by its lead.
+spec fn recurs_as_inconsistent(feature: Feature, recent: [List<Bias>]) -> Bool {
   shown = recent.flat_map(it => it)
   reviews_about(feature, recent) >= 5
-    and not keeps_returning(:overvalues(feature), shown)
-    and not keeps_returning(:undervalues(feature), shown)
-    and not keeps_returning(:inconsistent(feature), shown)
+    and not recurs_by_lead(:overvalues(feature), shown)
+    and not recurs_by_lead(:undervalues(feature), shown)
+    and not recurs_by_lead(:inconsistent(feature), shown)
 }
 
 spec fn reviews_about(feature: Feature, recent: [List<Bias>]) -> Int {

@@ -1,17 +1,17 @@
 // What recurs in reviews that each show one bias.
-fn recurring_in(shown: [Bias]) -> List<Recurrence> { recurring(shown.map(bias => [bias])) }
+fn recurring_in(shown: [Bias]) -> List<RecurringBias> { recurring(shown.map(bias => [bias])) }
 
 expect recurring_in([]) == [] and recurring_in([:stale_sales, :stale_sales]) == []
 
-test "a bias keeps returning if it outnumbers its opposite by three" {
-  (habit, other) = each(
+test "a bias recurs if it outnumbers its opposite by three" {
+  (bias, other) = each(
     (Bias.adjusts_high, Bias.adjusts_low),
     (Bias.adjusts_low, Bias.adjusts_high),
     (Bias.overvalues(:quiet), Bias.undervalues(:quiet)),
     (Bias.undervalues(:space), Bias.overvalues(:space)),
   )
-  expect recurring_in([habit, other, habit, habit]) == []
-  expect recurring_in([habit, other, habit, habit, habit]) == [Recurrence { bias: habit, times: 4 }]
+  expect recurring_in([bias, other, bias, bias]) == []
+  expect recurring_in([bias, other, bias, bias, bias]) == [RecurringBias { bias: bias, times: 4 }]
 }
 
 test "nothing offsets an inconsistent feature, and it offsets nothing" {

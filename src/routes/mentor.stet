@@ -1,11 +1,11 @@
-// What the mentor sees: the biases that keep returning, and the reviews behind them.
+// What the mentor sees: the biases that recur, and the reviews behind them.
 import error
 import json { Json }
 import server/http { Request, Staff }
 import server/verbs { Verbs }
 import /src/biases { Bias }
 import /src/houses { Feature }
-import /src/recurring_biases { Recurrence, recent_valuations }
+import /src/recurring_biases { RecurringBias, recent_reviews }
 import /src/reviews
 import /src/state { database, Entry, State }
 import /src/town { Town }
@@ -36,20 +36,21 @@ fn list_valuations(
   database.read(request, state => valuations_page(state, mentor, id, wanted))
 }
 
-data Habits { reviewed: Int, recurring: List<Recurrence> }
+// What a trainee's recent reviews come to.
+data Summary { reviewed: Int, recurring: List<RecurringBias> }
 
-fn habits_of(state: State, mentor: Staff<Text>, trainee_id: Str) -> Habits {
+fn summary_of(state: State, mentor: Staff<Text>, trainee_id: Str) -> Summary {
   // This lets privacy.stet follow it through a whole class.
   claim identical(
     result,
-    Habits(recent_of(state, mentor, trainee_id).map(row => biases_in(state.town, row))),
+    Summary(recent_of(state, mentor, trainee_id).map(row => biases_in(state.town, row))),
   )
 
-  Habits(recent_of(state, mentor, trainee_id).map(row => biases_in(state.town, row)))
+  Summary(recent_of(state, mentor, trainee_id).map(row => biases_in(state.town, row)))
 }
 
 fn recent_of(state: State, mentor: Staff<Text>, trainee_id: Str) -> List<(Entry, Valuation)> {
-  state.closed_valuations(mentor, trainee_id).limit(recent_valuations).to_list()
+  state.closed_valuations(mentor, trainee_id).limit(recent_reviews).to_list()
 }
 
 pub fn biases_in(town: Town, row: (Entry, Valuation)) -> List<Bias> {
@@ -59,7 +60,7 @@ pub fn biases_in(town: Town, row: (Entry, Valuation)) -> List<Bias> {
 }
 
 // `shown` has a list of biases for each review.
-fn Habits.new(shown: [List<Bias>]) -> Habits {
+fn Summary.new(shown: [List<Bias>]) -> Summary {
   // No run of mistakes about a feature is hidden from the mentor, whichever way each one went.
   claim every feature: Feature {
     if shown.count(review => review.any(bias => bias.is_about(feature))) >= 5 {
@@ -67,20 +68,20 @@ fn Habits.new(shown: [List<Bias>]) -> Habits {
     }
   }
 
-  Habits { reviewed: shown.size, recurring: recurring_biases.recurring(shown) }
+  Summary { reviewed: shown.size, recurring: recurring_biases.recurring(shown) }
 }
 
 pub data SharedBias { bias: Text, trainees: Int }
 pub data ClassReply is Json { trainees: Int, recurring: List<SharedBias> }
 
 pub fn class_reply(state: State, mentor: Staff<Text>) -> ClassReply {
-  tally(state.roster().keys().map(id => habits_of(state, mentor, id)))
+  tally(state.roster().keys().map(id => summary_of(state, mentor, id)))
 }
 
-fn tally(class: [Habits]) -> ClassReply {
+fn tally(class: [Summary]) -> ClassReply {
   var counts = Map<Text, Int>()
-  for habits in class {
-    for habit in habits.recurring { counts.increment(habit.bias.code()) }
+  for summary in class {
+    for it in summary.recurring { counts.increment(it.bias.code()) }
   }
 
   recurring = counts.map((bias, trainees) => SharedBias { bias, trainees })
@@ -97,7 +98,7 @@ pub data TraineeReply is Json { id: Text, name: Text, reviewed: Int, recurring: 
 pub fn trainees_page(state: State, mentor: Staff<Text>, wanted: Wanted) -> Page<TraineeReply> {
   page = state.roster().page(wanted.from, wanted.limit, (id, trainee) => (id, trainee.name))
   items = page.items.map(((id, name)) => {
-    Habits { reviewed, recurring } = habits_of(state, mentor, id)
+    Summary { reviewed, recurring } = summary_of(state, mentor, id)
     TraineeReply {
       id,
       name,

@@ -1,15 +1,15 @@
 import /src/samples { adjusting_market, adjusting_schools, market_evidence, schools_evidence }
 
-fn habits(recurring: [Bias]) -> Habits {
-  Habits { reviewed: 10, recurring: recurring.map(bias => Recurrence { bias, times: 4 }) }
+fn summary(recurring: [Bias]) -> Summary {
+  Summary { reviewed: 10, recurring: recurring.map(bias => RecurringBias { bias, times: 4 }) }
 }
 
 test "the class's biases are counted by trainee, commonest first and then by name" {
   var class = [
-    habits([:stale_sales, :overvalues(:quiet)]),
-    habits([]),
-    habits([:undervalues(:quiet), :stale_sales, :adjusts_low]),
-    habits([:undervalues(:quiet), :stale_sales]),
+    summary([:stale_sales, :overvalues(:quiet)]),
+    summary([]),
+    summary([:undervalues(:quiet), :stale_sales, :adjusts_low]),
+    summary([:undervalues(:quiet), :stale_sales]),
   ]
 
   if each(false, true) { class.reverse() }
@@ -33,7 +33,7 @@ test "an inconsistent feature recurs like any other bias, and has no opposite" {
   recent = List.filled(inconsistent, adjusting_schools(-20_000, 40_000, 40_000))
     + List.filled(3, adjusting_schools(30_000, 0, 0))
     + List.filled(fair, adjusting_schools(20_000, 0, 0))
-  found = Habits(recent.map(valuation => biases.shown_by(valuation, schools_evidence())))
+  found = Summary(recent.map(valuation => biases.shown_by(valuation, schools_evidence())))
   expect found.recurring.map(it => (it.bias.code(), it.times))
     == expected.map(bias => ("{bias}", 3))
   expect tally([found]).recurring == expected.map(bias => SharedBias { bias, trainees: 1 })
@@ -43,11 +43,11 @@ test "a misjudged market recurs at the third review, and has no opposite" {
   (evidence, times) = (market_evidence(), each(2, 3))
   recent = List.filled(times, adjusting_market(evidence, 14_000, -12_001, 0))
     + List.filled(10 - times, adjusting_market(evidence, 14_000, -12_000, 0))
-  found = Habits(recent.map(valuation => biases.shown_by(valuation, evidence)))
+  found = Summary(recent.map(valuation => biases.shown_by(valuation, evidence)))
   if times == 2 {
     expect found.recurring == []
   } else {
-    expect found.recurring == [Recurrence { bias: :misjudges_market, times: 3 }]
+    expect found.recurring == [RecurringBias { bias: :misjudges_market, times: 3 }]
     expect tally([found]).recurring == [SharedBias { bias: "misjudges_market", trainees: 1 }]
   }
 }
@@ -83,6 +83,6 @@ test "whatever ten reviews show about a feature, the mentor sees what NOTES.md s
   }
 
   expected.push(("inconsistent_{other.name}", 10))
-  expect Habits(shown).recurring.map(it => (it.bias.code(), it.times))
+  expect Summary(shown).recurring.map(it => (it.bias.code(), it.times))
     == expected.sorted_by(((bias, times)) => (-times, bias[..]))
 }

@@ -44,7 +44,7 @@ fn recurring_biases(mentor: TestClient) -> Text {
   mentor.get("/mentor/trainees").json_at("items.0.recurring")
 }
 
-test "the mentor sees a bias once it keeps returning, and until it's dropped" with scenarios {
+test "the mentor sees a bias once it recurs, and until it's dropped" with scenarios {
   with_server(() => {
     (ann, mentor) = (sign_up("ann"), log_in("mentor"))
     for days in 1..=3 {
@@ -184,7 +184,7 @@ test "an inconsistent feature stops recurring once fewer than five of ten review
 
 // ## A whole class, against a plain model
 
-// The biases that keep returning in a trainee's own view of their reviews, by the rule in NOTES.md.
+// The biases that recur in a trainee's own view of their reviews, by the rule in NOTES.md.
 fn own_habits(trainee: TestClient) -> List<(Text, Int)> {
   reviews = trainee.get("/valuations?limit=10")
   recent = List.filled_by(reviews.int_at("items.size"), i => {
