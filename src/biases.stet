@@ -4,6 +4,19 @@ import ./reviews { Evidence, PastSale, excess_dollars, is_fair, rise_since }
 import ./tastes { worth }
 import ./valuations { Adjustments, Comparison, Usd, Valuation }
 
+type Percent = Decimal(2)
+
+// A mistake about a feature or the market is let off up to this share of the fair amounts, or up
+// to one of the next two shares of the house's value if that's more.
+const allowed_share_of_fair: Percent = 20
+const min_feature_allowance: Percent = 0.25
+const min_market_allowance: Percent = 1
+
+// A part of the error shows a bias once it's over this share of the house's value.
+const max_poor_adjustments: Percent = 2
+const max_market_drift: Percent = 2
+const max_luck_in_comparisons: Percent = 3
+
 pub type Bias =
   | overvalues(Feature)
   | undervalues(Feature)
@@ -61,16 +74,26 @@ pub fn shown_by(valuation: Valuation, evidence: Evidence) -> List<Bias> {
   var shown = Feature.all.filter_map(feature => feature_bias(valuation, evidence, feature))
   if misjudges_market(valuation, evidence) { shown.push(:misjudges_market) }
   parts = evidence.split_error(valuation)
-  one_percent = Usd.units(evidence.subject.value())
-  if parts.poor_adjustments > one_percent * 2 { shown.push(:adjusts_high) }
-  if parts.poor_adjustments < one_percent * -2 { shown.push(:adjusts_low) }
-  if parts.market_drift.abs() > one_percent * 2 { shown.push(:stale_sales) }
-  if parts.luck_in_comparisons.abs() > one_percent * 3 { shown.push(:eccentric_sales) }
+  value = Usd(evidence.subject.value())
+  if parts.poor_adjustments > share(max_poor_adjustments, value) { shown.push(:adjusts_high) }
+  if parts.poor_adjustments < -share(max_poor_adjustments, value) { shown.push(:adjusts_low) }
+  if parts.market_drift.abs() > share(max_market_drift, value) { shown.push(:stale_sales) }
+  if parts.luck_in_comparisons.abs() > share(max_luck_in_comparisons, value) {
+    shown.push(:eccentric_sales)
+  }
+
   shown
 }
 
+// This rounds down to a cent. Mistakes are whole cents, so that never changes whether one is over.
+fn share(percent: Percent, amount: Usd) -> Usd { Usd.units(amount.units * percent.units / 10_000) }
+
+// How large a mistake is let off, where the fair amounts come to `fair`.
+fn allowance(fair: Usd, subject: PastSale, at_least: Percent) -> Usd {
+  max(share(allowed_share_of_fair, fair), share(at_least, Usd(subject.value())))
+}
+
 // To overvalue a feature is to make too much of a difference in it, whichever house is the better.
-// A fifth of the fair amount is let off, and so is anything up to 0.25% of the house's value.
 fn feature_bias(valuation: Valuation, evidence: Evidence, feature: Feature) -> Bias? {
   claim (result is not none) == is_misjudged(valuation, evidence, feature)
   claim if result is some(bias) {
@@ -94,21 +117,22 @@ fn feature_bias(valuation: Valuation, evidence: Evidence, feature: Feature) -> B
 
   subject = evidence.subject
   fair = evidence.weigh(valuation, (_, past) => subject.fair_adjustment(past.house, feature).abs())
-  too_much = evidence.weigh(valuation, (it, past) => max(excess(it, past, subject, feature), 0))
-  too_little = evidence.weigh(valuation, (it, past) => max(-excess(it, past, subject, feature), 0))
+  too_much = evidence.weigh(valuation, (it, past) => max(overshoot(it, past, subject, feature), 0))
+  too_little =
+    evidence.weigh(valuation, (it, past) => max(-overshoot(it, past, subject, feature), 0))
   prove cents_at_stake(valuation, evidence, feature).0 == fair.units
   prove cents_at_stake(valuation, evidence, feature).1 == too_much.units
   prove cents_at_stake(valuation, evidence, feature).2 == too_little.units
 
-  allowance = Usd.units(max(fair.units / 5, subject.value() / 4))
-  if too_much - too_little > allowance { return :overvalues(feature) }
-  if too_little - too_much > allowance { return :undervalues(feature) }
-  if too_much > allowance or too_little > allowance { return :inconsistent(feature) }
+  allowed = allowance(fair, subject, min_feature_allowance)
+  if too_much - too_little > allowed { return :overvalues(feature) }
+  if too_little - too_much > allowed { return :undervalues(feature) }
+  if too_much > allowed or too_little > allowed { return :inconsistent(feature) }
   none
 }
 
 // How many dollars too much one comparison made of a feature. It's negative for too little.
-fn excess(comparison: Comparison, past: PastSale, subject: PastSale, feature: Feature) -> Int {
+fn overshoot(comparison: Comparison, past: PastSale, subject: PastSale, feature: Feature) -> Int {
   made = comparison.adjustments.amount(feature)
   fair = subject.fair_adjustment(past.house, feature)
   if fair == 0 { return made.abs() }
@@ -146,8 +170,7 @@ spec fn cents_at_stake(
   (rows.sum(it => it.0), rows.sum(it => it.1), rows.sum(it => it.2))
 }
 
-// Signs are ignored, so that one excess can't hide another. A fifth of the fair amounts is let off,
-// and so is anything up to 1% of the house's value.
+// Signs are ignored, so that one excess can't hide another.
 fn misjudges_market(valuation: Valuation, evidence: Evidence) -> Bool {
   claim result == is_market_misjudged(valuation, evidence)
 
@@ -167,7 +190,7 @@ fn misjudges_market(valuation: Valuation, evidence: Evidence) -> Bool {
     (made - reviews.correction(made, subject.fair_market(past))).abs()
   })
 
-  excesses * 5 > fair and excesses > Usd.units(subject.value())
+  excesses > allowance(fair, subject, min_market_allowance)
 }
 
 spec fn is_market_misjudged(valuation: Valuation, evidence: Evidence) -> Bool {
