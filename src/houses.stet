@@ -1,4 +1,4 @@
-// A house, and the four features that buyers care about.
+// A house, the four features that buyers care about, and what one sells for.
 import json { Json }
 
 pub type Feature = space | condition | quiet | schools
@@ -28,3 +28,6 @@ pub fn House.level(self, feature: Feature) -> Int {
     :schools => @schools
   }
 }
+
+// What a buyer paid, in dollars.
+pub type Price = Int where 1 <= it <= 200_000_000

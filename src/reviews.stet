@@ -1,6 +1,6 @@
 // Once a house has sold, why a valuation of it was off.
-import ./houses { Feature, House }
-import ./market { Price }
+import ./houses { Feature, House, Price }
+import ./chance
 import ./tastes { Tastes, Value, worth }
 import ./town { DayNumber, SaleId, Town }
 import ./valuations { Comparison, Usd, Valuation }

@@ -2,8 +2,8 @@
 // today's tastes.
 import random { Rng }
 import server/store
-import ./houses { Feature, House }
-import ./market { Market, Price }
+import ./chance { Outlook }
+import ./houses { Feature, House, Price }
 import ./tastes { Tastes, Value, is_within_a_percent, worth }
 
 const days_of_history = 30
@@ -31,10 +31,10 @@ pub type Town {
   days: store.Table<DayNumber, Day, store.InMemory, DayIndexes> = store.Table(),
   sales: store.Table<SaleId, Sale> = store.Table(),
   tastes: store.Table<DayNumber, Tastes> = store.Table(),
-  markets: store.Table<DayNumber, Market> = store.Table(),  // Only today's is kept.
+  outlooks: store.Table<DayNumber, Outlook> = store.Table(),  // Only today's is kept.
 }
 
-pub Town is store.Tables
+pub Town is store.Tables { outlooks as "markets" }  // That's its name in saved data.
 
 pub fn Town.new() -> Town { Town {} }
 
@@ -114,7 +114,7 @@ fn Town.tastes_on(self, number: DayNumber) -> Tastes {
 // The two towns may have other tastes today, be heading for other fashions, and have other houses
 // waiting to be listed.
 pub spec fn Town.differs_only_in_secrets(self, other: Town) -> Bool {
-  Town { days, sales, tastes, markets: _ } = self
+  Town { days, sales, tastes, outlooks: _ } = self
   identical(days, other.days) and identical(sales, other.sales) and every number: DayNumber {
     if days.row(number)?.sale is not none { tastes.row(number) == other.tastes.row(number) }
   }
@@ -127,7 +127,7 @@ pub fn Town.closing_times(self) -> store.Times<DayNumber> { @days.times(it => it
 // Invents a town with a month of sales behind it, so that there's something to study on the first
 // morning.
 pub fn Town.found(edit self, edit rng: Rng, now: Moment) {
-  @open_day(edit rng, Market(edit rng), tastes.draw(edit rng), now - 24h * days_of_history)
+  @open_day(edit rng, Outlook(edit rng), tastes.draw(edit rng), now - 24h * days_of_history)
   for days_ago in reverse 0..days_of_history { @close_today(edit rng, now - 24h * days_ago) }
 }
 
@@ -142,45 +142,45 @@ pub fn Town.close_today(edit self, edit rng: Rng, now: Moment) {
 
   number = @today()
   var day = @days.get(number) else panic("the town has been founded")
-  var market = @markets.get(number) else panic("today has a market")
+  var outlook = @outlooks.get(number) else panic("today has an outlook")
   if day.sale is not none { panic("today is still open") }
 
   day.sale = @sell(edit rng, number, day.house, now)
   @days.put(number, day)
   for _ in 0..other_sales_per_day {
-    _ = @sell(edit rng, number, market.list_house(edit rng), now)
+    _ = @sell(edit rng, number, outlook.list_house(edit rng), now)
   }
 
-  @markets.remove(number)
-  market.pass_night(edit rng)
-  next_tastes = @tastes_on(number).drift_toward(market.fashion)
-  @open_day(edit rng, market, next_tastes, now)
+  @outlooks.remove(number)
+  outlook.pass_night(edit rng)
+  next_tastes = @tastes_on(number).drift_toward(outlook.fashion)
+  @open_day(edit rng, outlook, next_tastes, now)
 }
 
 fn Town.sell(edit self, edit rng: Rng, day: DayNumber, take house: House, now: Moment) -> SaleId {
   // The price is one buyer's offer for this house under its own day's tastes.
-  claim before market.draw_price(_, value) {
+  claim before chance.draw_price(_, value) {
     (old @tastes).row(day) is some(then) and value == worth(old house, then)
   }
 
-  claim market.draw_price.calls.size == 1
+  claim chance.draw_price.calls.size == 1
   claim @sales.row(result) is some(sale)
     and sale.day == day
     and sale.house == old house
-    and last market.draw_price returned paid
+    and last chance.draw_price returned paid
     and sale.price == paid
 
   id = @sales.size() + 1
-  price = market.draw_price(edit rng, @tastes_on(day).value_of(house))
+  price = chance.draw_price(edit rng, @tastes_on(day).value_of(house))
   @sales.insert(id, Sale { day, house, price, sold_at: now })
   id
 }
 
-fn Town.open_day(edit self, edit rng: Rng, take market: Market, tastes: Tastes, now: Moment) {
+fn Town.open_day(edit self, edit rng: Rng, take outlook: Outlook, tastes: Tastes, now: Moment) {
   number = @today() + 1
-  @days.insert(number, Day { house: market.list_house(edit rng), closes_at: closing_time(now) })
+  @days.insert(number, Day { house: outlook.list_house(edit rng), closes_at: closing_time(now) })
   @tastes.insert(number, tastes)
-  @markets.insert(number, market)
+  @outlooks.insert(number, outlook)
 }
 
 // The first midnight that leaves at least twelve hours to play.
@@ -206,7 +206,7 @@ pub proof fn new_town_is_valid() { claim Town {}.is_valid() }
 
 // Sales and tastes are only ever added, and all that can happen to a day is that it closes.
 pub fn Town.keeps_history(self, before: Town) -> Bool {
-  Town { days, sales, tastes, markets: _ } = self
+  Town { days, sales, tastes, outlooks: _ } = self
   sales.all_old_rows(before.sales, _ => false)
     and tastes.all_old_rows(before.tastes, _ => false)
     and days.all_changes(before.days, (_, old_day, new_day) => {

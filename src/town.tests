@@ -5,7 +5,7 @@ fn at(text: Str) -> Moment { time.parse(text) else panic("that's a time") }
 
 // These two let other modules' tests change and read the town's secrets.
 pub fn set_fashion(edit town: Town, fashion: Tastes) {
-  _ = town.markets.update(town.today(), market => { market.fashion = fashion })
+  _ = town.outlooks.update(town.today(), outlook => { outlook.fashion = fashion })
 }
 
 // What today's house is worth under the tastes of that many days ago.
@@ -31,7 +31,7 @@ test "closing a day sells its house and reveals its value" {
   var town = sample_town(), rng = random.new(2)
   house = town.day(31)?.house else panic("day 31 is open")
   town.close_today(edit rng, noon + 12h)
-  expect town.today() == 32 and town.markets.size() == 1
+  expect town.today() == 32 and town.outlooks.size() == 1
   expect town.day(31)?.sale == 181 and town.sale(181)?.house == house
   expect town.revealed_value(31) == town.tastes_on(31).value_of(house)
 }
@@ -66,7 +66,7 @@ test "no sale is further from its value than an eccentric buyer would go" {
 }
 
 // The prices of the sales that close day 31, if the same buyers come whatever else has changed.
-fn closing_prices(change: fn(edit Town)) -> List<Price> {
+fn closing_prices(change: fn(edit Town)) -> List<houses.Price> {
   var town = sample_town(), rng = random.new(2)
   change(edit town)
   town.close_today(edit rng, noon)

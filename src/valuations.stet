@@ -5,8 +5,8 @@
 // amount is a whole number of cents, and nothing is ever rounded.
 import json { Json }
 import server/store
-import ./houses { Feature }
-import ./market { Price }
+import ./houses { Feature, Price }
+import ./chance
 import ./town { SaleId, Town }
 
 pub type Usd = Decimal(2)

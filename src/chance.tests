@@ -1,17 +1,17 @@
 test "every house has an address of its own" (seed: Int) {
   var rng = random.new(seed)
-  expect Set.of(Market(edit rng).houses.map(house => house.address)).size == 360
+  expect Set.of(Outlook(edit rng).houses.map(house => house.address)).size == 360
 }
 
 test "a house isn't listed again until half of the town has been" {
-  var rng = random.new(each(0..5)), market = Market(edit rng), last_turn = Map<Text, Int>()
+  var rng = random.new(each(0..5)), outlook = Outlook(edit rng), last_turn = Map<Text, Int>()
   for turn in 0..3_000 {
-    address = market.list_house(edit rng).address
+    address = outlook.list_house(edit rng).address
     if last_turn.get(address) is some(earlier) { expect turn - earlier > 180 }
     last_turn[address] = turn
   }
 
-  expect last_turn.size == 360 and market.houses.size == 360
+  expect last_turn.size == 360 and outlook.houses.size == 360
 }
 
 test "buyers are fair on average, and a few are eccentric" {
@@ -32,11 +32,11 @@ test price_paid {
 }
 
 test "the fashion changes about once in 25 nights" {
-  var rng = random.new(1), market = Market(edit rng), changes = 0
+  var rng = random.new(1), outlook = Outlook(edit rng), changes = 0
   for _ in 0..2_500 {
-    fashion = market.fashion
-    market.pass_night(edit rng)
-    if market.fashion != fashion { changes += 1 }
+    fashion = outlook.fashion
+    outlook.pass_night(edit rng)
+    if outlook.fashion != fashion { changes += 1 }
   }
 
   expect 70 < changes < 130

@@ -1,7 +1,7 @@
 // The chance in the game: which house comes up for sale, what its buyer pays, and where tastes are
 // heading.
 import random { Rng }
-import ./houses { Grade, House }
+import ./houses { Grade, House, Price }
 import ./tastes { Tastes, Value }
 
 table Street       | title: Str         | quiet: Grade | schools: Grade {
@@ -25,18 +25,18 @@ table Street       | title: Str         | quiet: Grade | schools: Grade {
 const houses_per_street = 24
 const days_per_fashion = 25  // on average
 
-// `fashion` is where tastes are heading. `houses` is the whole town, with those that were listed
-// most recently at the end.
-pub data Market { fashion: Tastes, houses: List<House> }
+// What the coming days are drawn from. `fashion` is where tastes are heading. `houses` is the
+// whole town, with those that were listed most recently at the end.
+pub data Outlook { fashion: Tastes, houses: List<House> }
 
-pub fn Market.new(edit rng: Rng) -> Market {
+pub fn Outlook.new(edit rng: Rng) -> Outlook {
   var houses = List<House>()
   for street in Street.all {
     for number in 1..=houses_per_street { houses.push(build_house(edit rng, street, number)) }
   }
 
   rng.shuffle(edit houses)
-  Market { fashion: tastes.draw(edit rng), houses }
+  Outlook { fashion: tastes.draw(edit rng), houses }
 }
 
 fn build_house(edit rng: Rng, street: Street, number: Int) -> House {
@@ -51,7 +51,7 @@ fn build_house(edit rng: Rng, street: Street, number: Int) -> House {
 
 // Picks a house from the half of town that was listed longest ago, so that the day's house is never
 // given away by a recent sale of its own. Its owners may have done it up, or let it go.
-pub fn Market.list_house(edit self, edit rng: Rng) -> House {
+pub fn Outlook.list_house(edit self, edit rng: Rng) -> House {
   var house = @houses.remove(rng.below(@houses.size / 2))
   house.condition = (house.condition + rng.between(-1, 1)).clamp(1, 5)
   @houses.push(house)
@@ -59,12 +59,9 @@ pub fn Market.list_house(edit self, edit rng: Rng) -> House {
 }
 
 // Now and then, the town falls for something new.
-pub fn Market.pass_night(edit self, edit rng: Rng) {
+pub fn Outlook.pass_night(edit self, edit rng: Rng) {
   if rng.below(days_per_fashion) == 0 { @fashion = tastes.draw(edit rng) }
 }
-
-// What a buyer paid, in dollars.
-pub type Price = Int where 1 <= it <= 200_000_000
 
 // How far a buyer strays from the value, in tenths of a percent.
 type Whim = Int where -200 <= it <= 200
