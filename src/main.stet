@@ -14,8 +14,10 @@ import ./mentor_reset
 import ./privacy
 import ./routes/accounts
 import ./routes/days
+import ./routes/market
 import ./routes/mentor
 import ./routes/rankings
+import ./routes/sales
 import ./routes/submissions
 import ./state { database, mentor_role }
 
@@ -24,6 +26,8 @@ fn add_routes(edit router: http.Router<Text>) {
 
   accounts.add_routes(edit router)
   days.add_routes(edit router)
+  sales.add_routes(edit router)
+  market.add_routes(edit router)
   submissions.add_routes(edit router)
   rankings.add_routes(edit router)
   mentor.add_routes(edit router)

@@ -7,9 +7,11 @@ import error
 import server/http { SignedIn, Staff }
 import server/saved_state { Tx }
 import ./routes/days
+import ./routes/market
 import ./routes/mentor
 import ./routes/paging { Wanted }
 import ./routes/rankings
+import ./routes/sales
 import ./routes/submissions
 import ./state { Entry, State }
 import ./town { DayNumber, SaleId, Town }
@@ -34,11 +36,11 @@ pub fn day(one: State, other: State, day: DayNumber) -> Holds fails nothing {
 }
 
 // GET /sales
-pub fn sales(one: State, other: State, wanted: Wanted) -> Holds fails nothing {
+pub fn sale_list(one: State, other: State, wanted: Wanted) -> Holds fails nothing {
   proved require one.differs_only_in_secrets(other)
   claim result
 
-  agree(one, other, it => days.sales_page(it.town, wanted))
+  agree(one, other, it => sales.sales_page(it.town, wanted))
 }
 
 // GET /sales/:id
@@ -46,15 +48,15 @@ pub fn sale(one: State, other: State, id: SaleId) -> Holds fails nothing {
   proved require one.differs_only_in_secrets(other)
   claim result
 
-  agree(one, other, it => days.sale_lookup(it, id))
+  agree(one, other, it => sales.sale_lookup(it, id))
 }
 
 // GET /market
-pub fn market(one: State, other: State, wanted: Wanted) -> Holds fails nothing {
+pub fn market_list(one: State, other: State, wanted: Wanted) -> Holds fails nothing {
   proved require one.differs_only_in_secrets(other)
   claim result
 
-  agree(one, other, it => days.market_page(it.town, wanted))
+  agree(one, other, it => market.market_page(it.town, wanted))
 }
 
 // GET /days/:day/valuation

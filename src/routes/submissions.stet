@@ -26,6 +26,14 @@ fn submit(
   })
 }
 
+fn show(caller: SignedIn<Text>, day: DayNumber) -> ValuationReply {
+  own_reply(database.state(), caller, day)
+}
+
+fn list(caller: SignedIn<Text>, request: Request, wanted: Wanted) -> Page<ValuationReply> {
+  database.read(request, state => own_page(state, caller, wanted))
+}
+
 pub fn save(edit state: State, tx: Tx, day: DayNumber, proposal: Proposal) -> ValuationReply {
   valuation = state.submit(tx, day, proposal) catch Refusal(refusal) { fail explain(refusal) }
   ValuationReply(state.town, day, valuation)
@@ -42,16 +50,8 @@ fn explain(refusal: Refusal) -> error.Error {
   }
 }
 
-fn show(caller: SignedIn<Text>, day: DayNumber) -> ValuationReply {
-  own_reply(database.state(), caller, day)
-}
-
 pub fn own_reply(state: State, caller: SignedIn<Text>, day: DayNumber) -> ValuationReply {
   ValuationReply(state.town, day, error.found(state.own_valuation(caller, day)))
-}
-
-fn list(caller: SignedIn<Text>, request: Request, wanted: Wanted) -> Page<ValuationReply> {
-  database.read(request, state => own_page(state, caller, wanted))
 }
 
 pub fn own_page(state: State, caller: SignedIn<Text>, wanted: Wanted) -> Page<ValuationReply> {

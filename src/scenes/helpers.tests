@@ -3,7 +3,7 @@
 import json
 import server/scenarios { BodyType, Reply, TestClient, anonymous, as_user }
 import /src/main
-import /src/routes/days { SaleReply }
+import /src/routes/sales { SaleReply }
 import /src/samples { adding_up, choice }
 import /src/valuations { Adjustments, Proposal, Weight }
 

@@ -1,7 +1,7 @@
 // The standard house's value on each closed day, at GET /market.
 import json
 import server/scenarios { Reply, anonymous }
-import /src/routes/days { MarketReply }
+import /src/routes/market { MarketReply }
 import ./helpers { close_today, log_in, sign_up, with_server }
 
 fn market_in(page: Reply) -> List<MarketReply> {

@@ -1,7 +1,7 @@
 // What the mentor sees: each trainee's reviews, and the biases that recur in them.
 import json
 import server/scenarios { TestClient, becomes_true }
-import /src/routes/days { SaleReply }
+import /src/routes/sales { SaleReply }
 import /src/valuations { Adjustments }
 import ./helpers {
   close_today, latest_sales, log_in, market_on_second, pages_of, play, play_figure, proposal,
