@@ -9,7 +9,7 @@ import server/saved_state { Tx }
 import ./routes/days
 import ./routes/market
 import ./routes/mentor
-import ./routes/paging { Wanted }
+import ./routes/paging { PageQuery }
 import ./routes/rankings
 import ./routes/sales
 import ./routes/submissions
@@ -36,7 +36,7 @@ pub fn day(one: State, other: State, day: DayNumber) -> Holds fails nothing {
 }
 
 // GET /sales
-pub fn sale_list(one: State, other: State, wanted: Wanted) -> Holds fails nothing {
+pub fn sale_list(one: State, other: State, wanted: PageQuery) -> Holds fails nothing {
   proved require one.differs_only_in_secrets(other)
   claim result
 
@@ -52,7 +52,7 @@ pub fn sale(one: State, other: State, id: SaleId) -> Holds fails nothing {
 }
 
 // GET /market
-pub fn market_list(one: State, other: State, wanted: Wanted) -> Holds fails nothing {
+pub fn market_list(one: State, other: State, wanted: PageQuery) -> Holds fails nothing {
   proved require one.differs_only_in_secrets(other)
   claim result
 
@@ -69,7 +69,7 @@ pub fn own_valuation(one: State, other: State, caller: SignedIn<Text>, day: DayN
 }
 
 // GET /valuations
-pub fn own_valuations(one: State, other: State, caller: SignedIn<Text>, wanted: Wanted) -> Holds
+pub fn own_valuations(one: State, other: State, caller: SignedIn<Text>, wanted: PageQuery) -> Holds
     fails nothing {
   proved require one.differs_only_in_secrets(other)
   claim result
@@ -83,7 +83,7 @@ pub fn day_ranking(
   other: State,
   id: Str,
   day: DayNumber,
-  wanted: rankings.Wanted,
+  wanted: rankings.RankingQuery,
 ) -> Holds fails nothing {
   proved require one.differs_only_in_secrets(other)
   claim result
@@ -92,7 +92,7 @@ pub fn day_ranking(
 }
 
 // GET /ranking
-pub fn season_ranking(one: State, other: State, id: Str, wanted: rankings.Wanted) -> Holds
+pub fn season_ranking(one: State, other: State, id: Str, wanted: rankings.RankingQuery) -> Holds
     fails nothing {
   proved require one.differs_only_in_secrets(other)
   claim result
@@ -110,7 +110,7 @@ pub fn class_biases(one: State, other: State, staff: Staff<Text>) -> Holds fails
 }
 
 // GET /mentor/trainees
-pub fn trainees(one: State, other: State, staff: Staff<Text>, wanted: Wanted) -> Holds
+pub fn trainees(one: State, other: State, staff: Staff<Text>, wanted: PageQuery) -> Holds
     fails nothing {
   proved require one.differs_only_in_secrets(other)
   claim result
@@ -132,7 +132,7 @@ pub fn trainee_valuations(
   other: State,
   staff: Staff<Text>,
   id: Str,
-  wanted: Wanted,
+  wanted: PageQuery,
 ) -> Holds fails nothing {
   proved require one.differs_only_in_secrets(other)
   claim result

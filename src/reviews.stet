@@ -19,9 +19,9 @@ pub fn gather(town: Town, day: DayNumber, valuation: Valuation) -> Evidence? {
   claim (result is not none) == (town.day(day)?.sale is not none)
   claim if result is some(evidence) {
     town.day(day)?.sale is some(id)
-      and is_on_record(evidence.subject, town, id)
+      and is_taken_from(evidence.subject, town, id)
       and every i in 0..3 {
-        is_on_record(evidence.compared[i], town, valuation.comparisons[i].sale)
+        is_taken_from(evidence.compared[i], town, valuation.comparisons[i].sale)
       }
   }
 
@@ -46,7 +46,7 @@ fn past_sale(town: Town, id: SaleId) -> PastSale {
 }
 
 // `past` has that sale's house and price, and the tastes of that sale's own day.
-spec fn is_on_record(past: PastSale, town: Town, id: SaleId) -> Bool {
+spec fn is_taken_from(past: PastSale, town: Town, id: SaleId) -> Bool {
   town.sale(id) is some(sale)
     and past.house == sale.house
     and past.price == sale.price

@@ -4,17 +4,17 @@ import server/http { Request, SignedIn }
 import server/verbs { Verbs }
 import /src/state { database }
 import /src/town { DayNumber, Town }
-import ./paging { Page, Wanted }
+import ./paging { Page, PageQuery }
 
 pub fn add_routes(edit router: http.Router<Text>) { router.read("GET /market", list_market) }
 
-fn list_market(_: SignedIn<Text>, request: Request, wanted: Wanted) -> Page<MarketReply> {
+fn list_market(_: SignedIn<Text>, request: Request, wanted: PageQuery) -> Page<MarketReply> {
   database.read(request, state => market_page(state.town, wanted))
 }
 
 pub data MarketReply is Json { day: DayNumber, standard_value: Int }
 
-pub fn market_page(town: Town, wanted: Wanted) -> Page<MarketReply> {
+pub fn market_page(town: Town, wanted: PageQuery) -> Page<MarketReply> {
   claim every it in result.items {
     town.is_closed(it.day) and town.standard_value(it.day) == it.standard_value
   }

@@ -10,8 +10,8 @@ import /src/reviews
 import /src/state { database, Entry, State }
 import /src/town { Town }
 import /src/valuations { Valuation }
-import ./paging { Page, Wanted }
-import ./replies { ValuationReply }
+import ./paging { Page, PageQuery }
+import ./valuation_replies { ValuationReply }
 
 pub fn add_routes(edit router: http.Router<Text>) {
   router.read("GET /mentor/biases", show_class)
@@ -23,7 +23,7 @@ fn show_class(mentor: Staff<Text>, request: Request) -> ClassReply {
   database.read(request, state => class_reply(state, mentor))
 }
 
-fn list_trainees(mentor: Staff<Text>, request: Request, wanted: Wanted) -> Page<TraineeReply> {
+fn list_trainees(mentor: Staff<Text>, request: Request, wanted: PageQuery) -> Page<TraineeReply> {
   database.read(request, state => trainees_page(state, mentor, wanted))
 }
 
@@ -31,7 +31,7 @@ fn list_valuations(
   mentor: Staff<Text>,
   request: Request,
   id: Str,
-  wanted: Wanted,
+  wanted: PageQuery,
 ) -> Page<ValuationReply> {
   database.read(request, state => valuations_page(state, mentor, id, wanted))
 }
@@ -95,7 +95,7 @@ fn tally(class: [Summary]) -> ClassReply {
 pub data BiasReply { bias: Text, times: Int }
 pub data TraineeReply is Json { id: Text, name: Text, reviewed: Int, recurring: List<BiasReply> }
 
-pub fn trainees_page(state: State, mentor: Staff<Text>, wanted: Wanted) -> Page<TraineeReply> {
+pub fn trainees_page(state: State, mentor: Staff<Text>, wanted: PageQuery) -> Page<TraineeReply> {
   page = state.roster().page(wanted.from, wanted.limit, (id, trainee) => (id, trainee.name))
   items = page.items.map(((id, name)) => {
     Summary { reviewed, recurring } = summary_of(state, mentor, id)
@@ -114,8 +114,8 @@ pub fn valuations_page(
   state: State,
   mentor: Staff<Text>,
   id: Str,
-  wanted: Wanted,
+  wanted: PageQuery,
 ) -> Page<ValuationReply> {
   if not state.is_trainee(id) { fail error.not_found() }
-  replies.valuation_page(state.town, state.closed_valuations(mentor, id), wanted)
+  valuation_replies.valuation_page(state.town, state.closed_valuations(mentor, id), wanted)
 }

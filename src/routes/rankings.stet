@@ -21,7 +21,7 @@ pub fn add_routes(edit router: http.Router<Text>) {
   router.read("GET /ranking", show_season)
 }
 
-pub data Wanted is http.Query { skip: Size = 0, limit: PageSize = 50 }
+pub data RankingQuery is http.Query { skip: Size = 0, limit: PageSize = 50 }
 
 // `score` sets the order. Only a day's ranking has a `miss`.
 data Standing {
@@ -38,17 +38,22 @@ pub data Row { rank: Int, name: Text, points: Int, miss: Usd?, days_played: Int 
 // `you` is the caller's own row, even if it's on another page.
 pub data Ranking is Json { players: Int, items: List<Row>, you: Row? }
 
-fn show_day(caller: SignedIn<Text>, request: Request, day: DayNumber, wanted: Wanted) -> Ranking {
+fn show_day(
+  caller: SignedIn<Text>,
+  request: Request,
+  day: DayNumber,
+  wanted: RankingQuery,
+) -> Ranking {
   database.read(request, state => day_ranking(state, caller.id, day, wanted))
 }
 
-fn show_season(caller: SignedIn<Text>, request: Request, wanted: Wanted) -> Ranking {
+fn show_season(caller: SignedIn<Text>, request: Request, wanted: RankingQuery) -> Ranking {
   database.read(request, state => season_ranking(state, caller.id, wanted))
 }
 
 // ## Who has scored what
 
-pub fn day_ranking(state: State, caller_id: Str, day: DayNumber, wanted: Wanted) -> Ranking {
+pub fn day_ranking(state: State, caller_id: Str, day: DayNumber, wanted: RankingQuery) -> Ranking {
   claim succeeds == state.town.is_closed(day)
   claim if succeeds {
     lays_out(
@@ -88,7 +93,7 @@ fn day_standing(state: State, day: DayNumber, id: Str, name: Str) -> Standing? {
   Standing { id, name, score: -miss.units, points: scoring.points(figure, value), miss }
 }
 
-pub fn season_ranking(state: State, caller_id: Str, wanted: Wanted) -> Ranking {
+pub fn season_ranking(state: State, caller_id: Str, wanted: RankingQuery) -> Ranking {
   claim lays_out(result, season_standings(state, last_season(state.town)), caller_id, wanted)
 
   Ranking(season_standings(state, last_season(state.town)), caller_id, wanted)
@@ -143,7 +148,7 @@ spec fn points_on(state: State, id: Str, day: SeasonDay) -> Int? {
 
 // ## Laying out the rows
 
-fn Ranking.new(standings: List<Standing>, caller_id: Str, wanted: Wanted) -> Ranking {
+fn Ranking.new(standings: List<Standing>, caller_id: Str, wanted: RankingQuery) -> Ranking {
   claim lays_out(result, standings, caller_id, wanted)
 
   ordered = best_first(standings)
@@ -184,7 +189,7 @@ spec fn lays_out(
   ranking: Ranking,
   standings: List<Standing>,
   caller_id: Str,
-  wanted: Wanted,
+  wanted: RankingQuery,
 ) -> Bool {
   ordered = best_first(standings)
   ranking.players == standings.size

@@ -7,14 +7,14 @@ import server/verbs { Verbs }
 import /src/houses { House }
 import /src/state { database, State }
 import /src/town { DayNumber, Sale, SaleId, Town }
-import ./paging { Page, Wanted }
+import ./paging { Page, PageQuery }
 
 pub fn add_routes(edit router: http.Router<Text>) {
   router.read("GET /sales", list_sales)
   router.read("GET /sales/:id", show_sale)
 }
 
-fn list_sales(_: SignedIn<Text>, request: Request, wanted: Wanted) -> Page<SaleReply> {
+fn list_sales(_: SignedIn<Text>, request: Request, wanted: PageQuery) -> Page<SaleReply> {
   database.read(request, state => sales_page(state.town, wanted))
 }
 
@@ -28,7 +28,7 @@ pub fn sale_reply(id: SaleId, sale: Sale) -> SaleReply {
   SaleReply { id, day: sale.day, house: sale.house, price: sale.price, sold_at: sale.sold_at }
 }
 
-spec fn is_on_record(reply: SaleReply, town: Town) -> Bool {
+spec fn shows_saved_sale(reply: SaleReply, town: Town) -> Bool {
   town.sale(reply.id) is some(sale)
     and reply.day == sale.day
     and reply.house == sale.house
@@ -36,8 +36,8 @@ spec fn is_on_record(reply: SaleReply, town: Town) -> Bool {
     and reply.sold_at == sale.sold_at
 }
 
-pub fn sales_page(town: Town, wanted: Wanted) -> Page<SaleReply> {
-  claim every it in result.items { is_on_record(it, town) }
+pub fn sales_page(town: Town, wanted: PageQuery) -> Page<SaleReply> {
+  claim every it in result.items { shows_saved_sale(it, town) }
 
   Page(town.latest_sales().page(wanted.from, wanted.limit, (id, sale) => sale_reply(id, sale)))
 }
@@ -50,7 +50,7 @@ pub fn sale_lookup(state: State, id: SaleId) -> SaleLookup {
   claim succeeds == (state.town.sale(id) is not none)
   claim if succeeds {
     result.sale.value.id == id
-      and is_on_record(result.sale.value, state.town)
+      and shows_saved_sale(result.sale.value, state.town)
       and result.times_used == state.closed_usage(id).times
       and result.last_used_day == state.closed_usage(id).last_day
   }

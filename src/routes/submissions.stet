@@ -6,8 +6,8 @@ import server/verbs { Verbs }
 import /src/state { database, State }
 import /src/town { DayNumber }
 import /src/valuations { Proposal, Refusal }
-import ./paging { Page, Wanted }
-import ./replies { ValuationReply }
+import ./paging { Page, PageQuery }
+import ./valuation_replies { ValuationReply }
 
 pub fn add_routes(edit router: http.Router<Text>) {
   router.write("PUT /days/:day/valuation", submit)
@@ -30,7 +30,7 @@ fn show(caller: SignedIn<Text>, day: DayNumber) -> ValuationReply {
   own_reply(database.state(), caller, day)
 }
 
-fn list(caller: SignedIn<Text>, request: Request, wanted: Wanted) -> Page<ValuationReply> {
+fn list(caller: SignedIn<Text>, request: Request, wanted: PageQuery) -> Page<ValuationReply> {
   database.read(request, state => own_page(state, caller, wanted))
 }
 
@@ -54,6 +54,6 @@ pub fn own_reply(state: State, caller: SignedIn<Text>, day: DayNumber) -> Valuat
   ValuationReply(state.town, day, error.found(state.own_valuation(caller, day)))
 }
 
-pub fn own_page(state: State, caller: SignedIn<Text>, wanted: Wanted) -> Page<ValuationReply> {
-  replies.valuation_page(state.town, state.own_valuations(caller), wanted)
+pub fn own_page(state: State, caller: SignedIn<Text>, wanted: PageQuery) -> Page<ValuationReply> {
+  valuation_replies.valuation_page(state.town, state.own_valuations(caller), wanted)
 }

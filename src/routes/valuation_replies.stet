@@ -7,7 +7,7 @@ import /src/state { Entry }
 import /src/tastes
 import /src/town { DayNumber, SaleId, Town }
 import /src/valuations { Adjustments, Usd, Valuation }
-import ./paging { Page, Wanted }
+import ./paging { Page, PageQuery }
 
 pub data ComparisonReply {
   sale: SaleId,
@@ -123,7 +123,7 @@ pub fn ValuationReply.new(town: Town, day: DayNumber, valuation: Valuation) -> V
 pub fn valuation_page(
   town: Town,
   take rows: store.Iter<Entry, Valuation>,
-  wanted: Wanted,
+  wanted: PageQuery,
 ) -> Page<ValuationReply> {
   require not rows.has_started
 
