@@ -12,6 +12,7 @@ import server/rules
 import server/saved_state
 import ./mentor_reset
 import ./privacy
+import ./roles { mentor_role }
 import ./routes/accounts
 import ./routes/days
 import ./routes/market
@@ -19,7 +20,7 @@ import ./routes/mentor
 import ./routes/rankings
 import ./routes/sales
 import ./routes/submissions
-import ./state { database, mentor_role }
+import ./state { database }
 
 fn add_routes(edit router: http.Router<Text>) {
   claim never uses members.set_password  // No route resets a password.

@@ -4,7 +4,8 @@ import settings
 import unicode
 import server/members
 import server/rules
-import ./state { database, mentor_role }
+import ./roles { is_mentor, mentor_role }
+import ./state { database }
 
 pub type Reset { name: Text, password: Text }
 
@@ -27,7 +28,8 @@ fn bad_password(reason: LogLine) -> settings.Invalid { settings.invalid("MENTOR_
 
 // Saves the password, and ends all of that mentor's sessions in the same change.
 pub fn Reset.apply(self) {
-  // Only the named member's password is set, and only if they're a mentor.
+  // Only the named member's password is set, and only if they're a mentor. That's spelled out here,
+  // so that a slip in `is_mentor` can't change the claim too.
   claim before members.set_password(_, id, _, _, _) {
     any members.Members.by_name(_, name) returned found {
       name == @name and found is some(member) and member.id == id and member.role >= mentor_role
@@ -40,7 +42,7 @@ pub fn Reset.apply(self) {
 
   database.change(rules.no_caller(), (_, tx) => {
     member = tx.members.by_name(@name) else fail not_a_mentor()
-    if member.role < mentor_role { fail not_a_mentor() }
+    if not is_mentor(member.role) { fail not_a_mentor() }
     tx.allow_when_full()
     members.set_password(edit tx, member.id, hash, members.allowed_by_app(), database)
   })

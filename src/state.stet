@@ -5,10 +5,9 @@ import error
 import random { Rng }
 import server/saved_state { Tx }
 import server/store
+import ./roles { is_mentor }
 import ./town { DayNumber, SaleId, Town }
 import ./valuations { Adjustments, Figure, Proposal, Valuation }
-
-pub const mentor_role = 1
 
 pub data Trainee { name: Text }
 
@@ -127,11 +126,11 @@ pub State is saved_state.Stored {
 // Whether a mentor is making this change, and the class would have none after it. Anyone else's
 // change is let off, since a class can be played before it has a mentor.
 pub fn leaves_no_mentor(tx: Tx) -> Bool {
-  if tx.role < mentor_role { return false }
+  if not is_mentor(tx.role) { return false }
 
   // This saves reading the whole class, unless the mentor has gone.
-  if tx.members.get(tx.user_id) is some(caller) and caller.role >= mentor_role { return false }
-  tx.members.list().items.all(member => member.role < mentor_role)
+  if tx.members.get(tx.user_id) is some(caller) and is_mentor(caller.role) { return false }
+  tx.members.list().items.all(member => not is_mentor(member.role))
 }
 
 // ## The town

@@ -1,6 +1,7 @@
 // These tests break each rule in `State.rules` on purpose. The routes never do, so nothing else
 // would notice if a rule were weakened or removed.
 
+import ./roles { mentor_role }
 import ./samples { choice, noon, proposal_of, sample_town }
 import ./tastes { Tastes }
 import ./valuations { Usd }

@@ -6,7 +6,8 @@ import server/http { Anyone, NoLimit, Request, Response, SignedIn }
 import server/members
 import server/saved_state { Draft }
 import server/verbs { Verbs }
-import /src/state { database, leaves_no_mentor, mentor_role, State }
+import /src/roles { is_mentor }
+import /src/state { database, leaves_no_mentor, State }
 
 pub fn add_routes(edit router: http.Router<Text>) {
   router.read("GET /me", show_profile)
@@ -26,7 +27,7 @@ type Role = trainee | mentor
 data Profile is Json { id: Text, name: Text, role: Role }
 
 fn Profile.new(member: members.Member) -> Profile {
-  role: Role = if member.role < mentor_role { :trainee } else { :mentor }
+  role: Role = if is_mentor(member.role) { :mentor } else { :trainee }
   Profile { id: member.id, name: member.name, role }
 }
 
