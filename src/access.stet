@@ -1,24 +1,8 @@
-// Who may see a valuation. State's table of them is private, so routes read it only through these
-// functions.
+// Who may see a valuation, or anything that's worked out from one. State's table of them is
+// private, so routes read it only through these functions.
 part of state
 
 import server/http { SignedIn, Staff }
-
-// Any member may know who is in the class.
-pub fn State.is_trainee(self, id: Str) -> Bool { @trainees.has(id) }
-
-pub fn State.roster(self) -> store.Iter<Text, Trainee> {
-  from self
-  claim not result.has_started
-
-  @trainees.all()
-}
-
-pub fn State.enrolled(self) -> List<(Text, Trainee)> {
-  claim result == @trainees.entries()
-
-  @trainees.all().to_list()
-}
 
 pub fn State.own_valuation(self, caller: SignedIn<Text>, day: DayNumber) -> Valuation? {
   claim result == @valuations.row((caller.id, day))
@@ -105,12 +89,4 @@ spec fn State.uses_on(self, sale: SaleId, day: DayNumber) -> SpecMap<Entry, Valu
   }
 
   @valuations.rows_with(it => it.uses, (sale, day))
-}
-
-// Everything is the same but what the town keeps secret. A new table has to be listed here.
-pub spec fn State.differs_only_in_secrets(self, other: State) -> Bool {
-  State { town, trainees, valuations } = self
-  town.differs_only_in_secrets(other.town)
-    and identical(trainees, other.trainees)
-    and identical(valuations, other.valuations)
 }

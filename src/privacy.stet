@@ -1,8 +1,5 @@
-// Proves that no reply, order or refusal depends on today's tastes, and so on today's underlying
-// value, or on where tastes are heading. Nothing calls this code.
-//
-// Each function gives one route's reply two states that differ only in those secrets, and claims
-// that it can't tell them apart. One function for all the routes would take too long to prove.
+// Proves that the routes keep the open day's two secrets: the town's tastes, and which sales a
+// trainee has chosen. Nothing calls this code.
 import error
 import server/http { SignedIn, Staff }
 import server/saved_state { Tx }
@@ -18,6 +15,13 @@ import ./town { DayNumber, SaleId, Town }
 import ./valuations { Proposal, Valuation }
 
 type Holds = ProofOnly<Bool>
+
+// ## Today's tastes
+// No reply, order or refusal depends on today's tastes, and so on today's underlying value, or on
+// where tastes are heading.
+//
+// Each function gives one route's reply two states that differ only in those secrets, and claims
+// that it can't tell them apart. One function for all the routes would take too long to prove.
 
 // GET /today
 pub fn today(one: State, other: State) -> Holds fails nothing {
@@ -158,7 +162,11 @@ pub fn submission(
   proof_only(identical(first, second) and one.differs_only_in_secrets(other))
 }
 
-// Nor does a submission show in any sale's usage, which would give away the trainee's choices.
+// ## Today's choices
+
+// GET /sales/:id
+// A sale's usage is the same after a submission as before it, or it would give away the trainee's
+// choices.
 pub fn usage_after_submission(
   edit state: State,
   tx: Tx,
@@ -174,6 +182,8 @@ pub fn usage_after_submission(
   after = state.closed_usage(id)
   proof_only(before == after)
 }
+
+// ## Comparing replies
 
 fn agree<T>(one: State, other: State, reply: fn(State) -> T fails error.Error) -> Holds {
   first = outcome(() => reply(one))

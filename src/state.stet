@@ -1,4 +1,5 @@
-// The stored data, and the rules that every change to it has to follow.
+// The stored data, the rules that every change to it has to follow, and the changes themselves.
+// Any member may know who is in the class. access.stet says who may read a valuation.
 part access
 
 import error
@@ -39,6 +40,15 @@ pub type State {
 }
 
 pub State is store.Tables
+
+// For privacy.stet: everything is the same but what the town keeps secret. A new table has to be
+// listed here.
+pub spec fn State.differs_only_in_secrets(self, other: State) -> Bool {
+  State { town, trainees, valuations } = self
+  town.differs_only_in_secrets(other.town)
+    and identical(trainees, other.trainees)
+    and identical(valuations, other.valuations)
+}
 
 pub const database = saved_state.Database<State>.new()
 
@@ -155,6 +165,23 @@ fn day_closed() -> error.Error { error.conflict("That day has closed.", code: "d
 fn fresh_rng() -> Rng { random.new(Random.bytes(8).load_le64(0)) }
 
 // ## Trainees
+
+pub fn State.is_trainee(self, id: Str) -> Bool { @trainees.has(id) }
+
+// The class by id, as an iterator, which a route can take a page of without reading the rest.
+pub fn State.roster(self) -> store.Iter<Text, Trainee> {
+  from self
+  claim not result.has_started
+
+  @trainees.all()
+}
+
+// The same rows as a list. The rankings' claims need one, to say that every trainee is in them.
+pub fn State.roster_list(self) -> List<(Text, Trainee)> {
+  claim result == @trainees.entries()
+
+  @trainees.all().to_list()
+}
 
 pub fn State.enroll(edit self, tx: Tx, name: Str) { @trainees.insert(tx.user_id, Trainee { name }) }
 

@@ -58,7 +58,7 @@ pub fn day_ranking(state: State, caller_id: Str, day: DayNumber, wanted: Ranking
   claim if succeeds {
     lays_out(
       result,
-      state.enrolled().filter_map(((id, trainee)) => day_standing(state, day, id, trainee.name)),
+      state.roster_list().filter_map(((id, trainee)) => day_standing(state, day, id, trainee.name)),
       caller_id,
       wanted,
     )
@@ -69,7 +69,7 @@ pub fn day_ranking(state: State, caller_id: Str, day: DayNumber, wanted: Ranking
   }
 
   standings =
-    state.enrolled().filter_map(((id, trainee)) => day_standing(state, day, id, trainee.name))
+    state.roster_list().filter_map(((id, trainee)) => day_standing(state, day, id, trainee.name))
   Ranking(standings, caller_id, wanted)
 }
 
@@ -114,10 +114,11 @@ fn last_season(town: Town) -> List<SeasonDay> {
 }
 
 fn season_standings(state: State, season: [SeasonDay]) -> List<Standing> {
-  claim result == state.enrolled()
+  claim result == state.roster_list()
     .filter_map(((id, trainee)) => season_standing(state, season, id, trainee.name))
 
-  state.enrolled().filter_map(((id, trainee)) => season_standing(state, season, id, trainee.name))
+  state.roster_list()
+    .filter_map(((id, trainee)) => season_standing(state, season, id, trainee.name))
 }
 
 fn season_standing(state: State, season: [SeasonDay], id: Str, name: Str) -> Standing? {
