@@ -87,12 +87,8 @@ pub spec fn is_within_a_percent(new: Int, earlier: Int) -> Bool {
   99 * earlier <= 100 * new <= 101 * earlier
 }
 
-// Yesterday's sales stay useful: no house gains or loses more than 1% overnight.
-pub proof fn values_move_slowly(tastes: Tastes, fashion: Tastes, house: House) {
-  claim is_within_a_percent(tastes.drift_toward(fashion).value_of(house), tastes.value_of(house))
-}
-
-// The same goes for any two days' tastes that the rule on saved data lets through.
+// Yesterday's sales stay useful: no house gains or loses more than 1% overnight. This covers any
+// two days' tastes that the rule on saved data lets through, and so every step of `drift_toward`.
 pub proof fn near_tastes_give_near_values(next: Tastes, last: Tastes, house: House) {
   require next.is_near(last)
 

@@ -94,9 +94,19 @@ fn day_standing(state: State, day: DayNumber, id: Str, name: Str) -> Standing? {
 }
 
 pub fn season_ranking(state: State, caller_id: Str, wanted: RankingQuery) -> Ranking {
-  claim lays_out(result, season_standings(state, last_season(state.town)), caller_id, wanted)
+  spec counted = last_season(state.town)
+  claim lays_out(
+    result,
+    state.roster_list()
+      .filter_map(((id, trainee)) => season_standing(state, counted, id, trainee.name)),
+    caller_id,
+    wanted,
+  )
 
-  Ranking(season_standings(state, last_season(state.town)), caller_id, wanted)
+  season = last_season(state.town)
+  standings = state.roster_list()
+    .filter_map(((id, trainee)) => season_standing(state, season, id, trainee.name))
+  Ranking(standings, caller_id, wanted)
 }
 
 // A day that counts toward the overall ranking. One from before the town began has no value.
@@ -111,14 +121,6 @@ fn last_season(town: Town) -> List<SeasonDay> {
   first = town.today() - season_days
   numbers = List.filled_by(season_days, i => first + i)
   numbers.map(number => SeasonDay { number, value: town.revealed_value(number) })
-}
-
-fn season_standings(state: State, season: [SeasonDay]) -> List<Standing> {
-  claim result == state.roster_list()
-    .filter_map(((id, trainee)) => season_standing(state, season, id, trainee.name))
-
-  state.roster_list()
-    .filter_map(((id, trainee)) => season_standing(state, season, id, trainee.name))
 }
 
 fn season_standing(state: State, season: [SeasonDay], id: Str, name: Str) -> Standing? {

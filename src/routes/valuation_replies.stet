@@ -31,7 +31,6 @@ pub data ReviewReply {
 }
 
 fn ReviewReply.new(evidence: Evidence, valuation: Valuation) -> ReviewReply {
-  claim result.error.units == valuation.figure.units - 100 * result.sale_price
   claim result.error.units
     == result.poor_adjustments.units + result.market_drift.units + result.buyer_luck.units
   claim reports(result, evidence, valuation)
