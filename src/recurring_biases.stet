@@ -69,8 +69,10 @@ fn times_recurring(bias: Bias, recent: [List<Bias>], shown: [Bias]) -> Int? {
 fn leads_opposite(bias: Bias, shown: [Bias]) -> Bool {
   claim result == recurs_by_lead(bias, shown)
 
-  opposite = bias.opposite()
-  shown.count(it => it == bias) - shown.count(it => it == opposite) >= min_lead_over_opposite
+  times = shown.count(it => it == bias)
+  if times < min_lead_over_opposite { return false }  // This usually saves a second count.
+  opposite = bias.opposite() else return true
+  times - shown.count(it => it == opposite) >= min_lead_over_opposite
 }
 
 // ## What it means to recur
