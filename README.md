@@ -1,19 +1,184 @@
 # The Appraiser's Street
 
-A daily valuation game, served as a JSON API. Each morning, one house in an invented town needs a
-value. Trainees pick three past sales, adjust each price for the market, space, condition, quiet and
-schools, and weight the three to reach a figure. At midnight UTC the house sells, along with five
-others. Each trainee's error is then split into poor adjustments, market drift and buyer luck, and
-the mentor sees which biases keep returning. Meanwhile, the town's hidden tastes slowly change.
+This is a daily game that teaches trainee appraisers to value a house. It's served as a JSON API.
 
-## Running it
+Each morning, one house in an invented town needs a value. Trainees pick three past sales, adjust
+each price for the market, space, condition, quiet and schools, and weight the three to reach a
+figure. At midnight UTC the house sells, along with five others. Each trainee's error is then split
+into poor adjustments, market drift and buyer luck, and the class's mentor sees which biases recur.
+Meanwhile, the town's hidden tastes slowly change.
+
+This page shows [how to play a day](#playing-a-day), lists [the routes](#routes), tells mentors
+[how to run a class](#running-a-class), and says [how each rule is checked](#how-each-rule-is-checked).
+NOTES.md has the rules that must always hold, and the finer ones that aren't given here.
+
+## Playing a day
+
+Paste these blocks in order into one shell, at the top of the project. They need `jq`, and `curl`
+7.82 or later.
+
+First, start the server on a new town in a scratch folder, and wait until it answers.
+
+```sh
+stet build
+DATA=$(mktemp -d) MENTOR_NAME=mentor MENTOR_PASSWORD='choose a long one' tmp/main >tmp/log 2>&1 &
+SERVER=$!
+API=http://127.0.0.1:8080
+curl -s --retry 10 --retry-connrefused -o /dev/null $API/healthz
+```
+
+Join as Ann, and look at today's house and the three latest sales. A new town has thirty days of
+sales behind it, so today is day 31. Space is in square meters, and the other three features are
+graded from 1 to 5, where 5 is best.
+
+```sh
+TOKEN=$(curl -s $API/join --json '{"name": "ann", "password": "a long password"}' | jq -r .token)
+ANN="Authorization: Bearer $TOKEN"
+HOUSE=$(curl -s $API/today -H "$ANN" | jq .house)
+SALES=$(curl -s "$API/sales?limit=3" -H "$ANN" | jq .items)
+echo "$HOUSE" "$SALES"
+```
+
+Now value the house. Add dollars to a sale's price where today's house is better, and take them off
+where it's worse. Ann guesses $1,000 for a square meter and $10,000 for a grade, and weights the
+three sales at 50%, 30% and 20%.
+
+```sh
+VALUATION=$(echo "$SALES" | jq --argjson today "$HOUSE" '
+  [to_entries[] | .value.house as $sold | {
+    sale: .value.id,
+    price: .value.price,
+    weight: [50, 30, 20][.key],
+    adjustments: {
+      space: (1000 * ($today.space - $sold.space)),
+      condition: (10000 * ($today.condition - $sold.condition)),
+      quiet: (10000 * ($today.quiet - $sold.quiet)),
+      schools: (10000 * ($today.schools - $sold.schools)),
+      market: 0
+    }
+  }]
+  | {
+    figure: (map(.weight * (.price + (.adjustments | add))) | add / 100),
+    comparisons: map({sale, weight, adjustments})
+  }')
+echo "$VALUATION"
+curl -s -X PUT $API/days/31/valuation -H "$ANN" --json "$VALUATION" | jq .figure
+```
+
+The weights are whole percents that come to 100, so nothing is rounded. The `figure` has to be the
+weighted sum of the adjusted prices, to the cent. If it isn't, the refusal gives the sum. Each
+adjusted price has to be above $0. You can replace your valuation until the day closes.
+
+The mentor can close the day without waiting for midnight. Ann's valuation then has a review.
+
+```sh
+MENTOR_TOKEN=$(curl -s $API/login --json '{"name": "mentor", "password": "choose a long one"}' \
+  | jq -r .token)
+curl -s -X POST $API/days/31/close -H "Authorization: Bearer $MENTOR_TOKEN" | jq .sale
+curl -s $API/days/31/valuation -H "$ANN" | jq .review
+```
+
+The examples below use the same server. When you've finished, stop it with `kill $SERVER`.
+
+### Reading a review
+
+A review's `error` is the figure less the sale price. These three add up to it, and each is positive
+if it pushed the figure above the price:
+
+| Part | What it measures |
+|-|-|
+| `poor_adjustments` | How far the adjustments were from what the differences were worth that day, plus any `market` that corrected no drift |
+| `market_drift` | How far the comparisons' own values had moved since they sold, less what `market` corrected |
+| `buyer_luck` | How far all four buyers strayed from underlying values. `buyer_luck_in_comparisons` is the three earlier buyers' share |
+
+Its `comparisons` show which sale let you down. There's a line for each, in the order sent, with the
+`sale` and that comparison's own three parts, in whole dollars before weighting. They add up to its
+adjusted price less the underlying value, and its luck is its own buyer's alone. A line's
+`fair_market` is how much that sale's house had gained since it sold. The part of your `market` that
+lies between 0 and that amount corrects drift, and the rest is a poor adjustment.
+
+Its `biases` name the kinds of mistake that it shows, such as `overvalues_space`, `misjudges_market`, or
+`inconsistent_schools` for mistakes in both directions. NOTES.md defines them.
+
+A day's ranking goes by distance from the house's underlying value. A figure earns 1,000 points,
+less one for each 0.01% that it missed by, down to 0.
+
+### Adjusting for the market
+
+```sh
+curl -s "$API/market?limit=5" -H "$ANN" | jq
+```
+
+This gives the same standard house's value on each closed day. Find how much it has changed from
+the day of your sale to the latest day, and move the sale's price by the same share.
+
+Say that sale 70 was made on day 12, for $350,000. The `standard_value` was 400,000 on day 12, and
+412,000 on day 30. That's a rise of 3%, and 3% of $350,000 is $10,500, so send `"market": 10500`. If
+it had fallen to 388,000, you'd send `-10500`. Adjust for the four features as usual, at what you
+think they're worth today.
+
+That's only an estimate, since houses don't all move alike. If buyers have come to care more about
+schools, a house near good ones has gained more than the standard house. The open day is never
+listed, so last night's move is missing too.
+
+The estimate gets worse with a sale's age, and on old sales it can earn you `misjudges_market` even
+if you follow it exactly. So prefer recent sales. In three towns, choosing the most similar sales of
+the last 180 days showed that bias in 16% to 34% of reviews. Choosing from the last 30 days it was
+4% to 9%, and from the last ten, about none.
+
+### Looking up a sale
+
+```sh
+curl -s $API/sales/180 -H "$ANN" | jq
+```
+
+This gives the sale's `id`, `day`, `house`, `price` and `sold_at` as /sales does, and two more
+fields. Every member gets the same reply, and an id that no sale has gets 404.
+
+- `times_used` is how many of the class's valuations have this sale as one of their three
+  comparisons, whatever its weight. A trainee who used it on three days counts three times.
+- `last_used_day` is the latest day that one of those is for, or null if there are none.
+
+A valuation counts only once its day has closed, even for its own trainee and the mentor, so nobody
+can see which sales you're using today. One that was replaced counts as it now stands, and a trainee
+who leaves drops out of both fields.
+
+## Routes
+
+| Route | For |
+|-|-|
+| `POST /join`, `POST /login`, `POST /logout`, `GET /me`, `DELETE /me` | Accounts. Every route below needs one |
+| `GET /today`, `GET /days/:day` | A day's house, and once it has sold, its price and underlying value |
+| `GET /sales` | Completed sales, newest first |
+| `GET /sales/:id` | One sale, with how much the class has leaned on it |
+| `GET /market` | Each closed day's `standard_value`, newest first: the underlying value of a house of 120 square meters graded 3, 3, 3 |
+| `PUT /days/:day/valuation` | Submit or replace today's valuation |
+| `GET /days/:day/valuation`, `GET /valuations` | Your own valuations and reviews |
+| `GET /days/:day/ranking`, `GET /ranking` | One day's ranking, and points over the last thirty |
+| `POST /days/:day/close` | Mentor: sell today's house now, and open the next day |
+| `GET /mentor/biases`, `GET /mentor/trainees` | Mentor: recurring biases, for the class and for each trainee |
+| `GET /mentor/trainees/:id/valuations` | Mentor: a trainee's reviews |
+
+Send a token as `Authorization: Bearer TOKEN`. `GET /healthz` says that the server is up, and needs
+none.
+
+Joining and logging in both send `id`, `name`, `role` and `token`, and `GET /me` sends the first
+three. A `role` is `"trainee"` or `"mentor"`.
+
+A list takes `limit`, up to 200, and `from`, which is the previous page's `next`. A ranking takes
+`limit` and `skip`.
+
+## Running a class
 
     stet build
     MENTOR_NAME=mentor MENTOR_PASSWORD='choose a long one' tmp/main
 
-It listens on http://127.0.0.1:8080 (`HOST`, `PORT`) and saves in data/ (`DATA`). A new town has
-thirty days of sales behind it, so play starts on day 31. Once a market adjustment has been saved, a
+One server has one town and one class. It listens on http://127.0.0.1:8080, unless you set `HOST` or
+`PORT`, and it saves in data/, unless you set `DATA`. Once a market adjustment has been saved, a
 build from before them won't start on that data.
+
+`MENTOR_NAME` and `MENTOR_PASSWORD` add a mentor. The name has to be one that no member has, and the
+settings add it only once.
 
 ### Handing a class over
 
@@ -48,115 +213,12 @@ refuse, the server says why and exits with 2. It then adds and changes no accoun
 2. Reset their password, with their name in `MENTOR_NAME`.
 3. Log in as them, and leave within ten minutes.
 
-       curl 127.0.0.1:8080/login --json '{"name": "mentor", "password": "a new long one"}'
+       THEIR_TOKEN=$(curl -s 127.0.0.1:8080/login \
+         --json '{"name": "mentor", "password": "a new long one"}' | jq -r .token)
        curl -X DELETE 127.0.0.1:8080/me -H "Authorization: Bearer $THEIR_TOKEN"
 
 4. Take `MENTOR_RESET` out of the settings, or the server won't start again, since that name is no
    longer a mentor's.
-
-## Playing a day
-
-Join, and use the token in the reply to see today's house and the record of sales. Space is in
-square meters, and the other three features are graded from 1 to 5, where 5 is best.
-
-    curl 127.0.0.1:8080/join --json '{"name": "ann", "password": "a long password"}'
-    curl 127.0.0.1:8080/today -H "Authorization: Bearer $TOKEN"
-    curl 127.0.0.1:8080/sales -H "Authorization: Bearer $TOKEN"
-
-Choose three sales. Add dollars to a price where today's house is better, and take them off where
-it's worse. Use `market` for how values have moved since the sale, as shown below. The weights are
-whole percents that come to 100, and `FIGURE` has to be the weighted sum of the adjusted prices, to
-the cent. If it isn't, the refusal gives the sum. Each adjusted price has to be above $0.
-
-    curl -X PUT 127.0.0.1:8080/days/31/valuation -H "Authorization: Bearer $TOKEN" --json '{
-      "figure": '$FIGURE',
-      "comparisons": [
-        {"sale": 180, "weight": 50, "adjustments": {"space": 18000, "quiet": -9000}},
-        {"sale": 177, "weight": 30, "adjustments": {"condition": 15000}},
-        {"sale": 70, "weight": 20, "adjustments": {"schools": 12000, "market": 10500}}
-      ]}'
-
-Wait for midnight, or have the mentor close the day. The valuation then has a `review`.
-
-    curl 127.0.0.1:8080/login --json '{"name": "mentor", "password": "choose a long one"}'
-    curl -X POST 127.0.0.1:8080/days/31/close -H "Authorization: Bearer $MENTOR_TOKEN"
-    curl 127.0.0.1:8080/days/31/valuation -H "Authorization: Bearer $TOKEN"
-
-A review's `error` is the figure less the sale price. These three add up to it, and each is positive
-if it pushed the figure above the price:
-
-| Part | What it measures |
-|-|-|
-| `poor_adjustments` | How far the adjustments were from what the differences were worth that day, plus any `market` that corrected no drift |
-| `market_drift` | How far the comparisons' own values had moved since they sold, less what `market` corrected |
-| `buyer_luck` | How far all four buyers strayed from underlying values. `buyer_luck_in_comparisons` is the three earlier buyers' share |
-
-Its `comparisons` show which sale let you down. There's a line for each, in the order sent, with the
-`sale` and that comparison's own three parts, in whole dollars before weighting. They add up to its
-adjusted price less the underlying value, and its luck is its own buyer's alone. A line's
-`fair_market` is how much that sale's house had gained since it sold. The part of your `market` that
-lies between 0 and that amount corrects drift, and the rest is a poor adjustment.
-
-Its `biases` name the habits that it shows, such as `overvalues_space`, `misjudges_market`, or
-`inconsistent_schools` for mistakes in both directions. NOTES.md defines them.
-
-A day's ranking goes by distance from the house's underlying value. A figure earns 1,000 points,
-less one for each 0.01% that it missed by, down to 0.
-
-| Route | For |
-|-|-|
-| `POST /join`, `POST /login`, `POST /logout`, `GET /me`, `DELETE /me` | Accounts. Every route below needs one |
-| `GET /today`, `GET /days/:day` | A day's house, and once it has sold, its price and underlying value |
-| `GET /sales` | Completed sales, newest first |
-| `GET /sales/:id` | One sale, with how much the class has leaned on it |
-| `GET /market` | Each closed day's `standard_value`, newest first: the underlying value of a house of 120 square meters graded 3, 3, 3 |
-| `PUT /days/:day/valuation` | Submit or replace today's valuation |
-| `GET /days/:day/valuation`, `GET /valuations` | Your own valuations and reviews |
-| `GET /days/:day/ranking`, `GET /ranking` | One day's ranking, and points over the last thirty |
-| `POST /days/:day/close` | Mentor: sell today's house now, and open the next day |
-| `GET /mentor/biases`, `GET /mentor/trainees` | Mentor: recurring biases, for the class and for each trainee |
-| `GET /mentor/trainees/:id/valuations` | Mentor: a trainee's reviews |
-
-Joining and logging in both send `id`, `name`, `role` and `token`, and `GET /me` sends the first
-three. A `role` is `"trainee"` or `"mentor"`.
-
-A list takes `limit`, up to 200, and `from`, which is the previous page's `next`. A ranking takes
-`limit` and `skip`.
-
-### Looking up a sale
-
-    curl 127.0.0.1:8080/sales/180 -H "Authorization: Bearer $TOKEN"
-
-This gives the sale's `id`, `day`, `house`, `price` and `sold_at` as /sales does, and two more
-fields. Every member gets the same reply, and an id that no sale has gets 404.
-
-- `times_used` is how many of the class's valuations have this sale as one of their three
-  comparisons, whatever its weight. A trainee who used it on three days counts three times.
-- `last_used_day` is the latest day that one of those is for, or null if there are none.
-
-A valuation counts once its day has closed, so nobody can see which sales you're using today. One
-that was replaced counts as it now stands, and a trainee who leaves drops out of both fields.
-
-### Adjusting for the market
-
-    curl 127.0.0.1:8080/market -H "Authorization: Bearer $TOKEN"
-
-This gives the same standard house's value on every closed day. Find how much it has changed from
-the day of your sale to the latest day, and move the sale's price by the same share.
-
-Say that sale 70 was made on day 12, for $350,000. The `standard_value` was 400,000 on day 12, and
-412,000 on day 30. That's a rise of 3%, and 3% of $350,000 is $10,500, so send `"market": 10500`. If
-it had fallen to 388,000, you'd send `-10500`. Adjust for the four features as usual, at what you
-think they're worth today.
-
-That's only an estimate, since houses don't all move alike. If buyers have come to care more about
-schools, a house near good ones has gained more than the standard house. The open day is never
-listed, so last night's move is missing too.
-
-The estimate gets worse with a sale's age, and on old sales it can earn you `misjudges_market` even
-if you follow it exactly. So prefer recent sales. In three towns, choosing the most similar sales of
-the last 180 days showed that bias in 16% to 34% of reviews. Choosing from the last 30 days it was
-4% to 9%, and from the last ten, about none.
 
 ## What's proved, and what's tested
 
