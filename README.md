@@ -9,8 +9,9 @@ into poor adjustments, market drift and buyer luck, and the class's mentor sees 
 Meanwhile, the town's hidden tastes slowly change.
 
 This page shows [how to play a day](#playing-a-day), lists [the routes](#routes), tells mentors
-[how to run a class](#running-a-class), and says [how each rule is checked](#how-each-rule-is-checked).
-NOTES.md has the rules that must always hold, and the finer ones that aren't given here.
+[how to run a class](#running-a-class), and says
+[how each rule is checked](#how-each-rule-is-checked). NOTES.md has the rules that must always hold,
+and the finer ones that aren't given here.
 
 ## Playing a day
 
@@ -97,8 +98,13 @@ adjusted price less the underlying value, and its luck is its own buyer's alone.
 `fair_market` is how much that sale's house had gained since it sold. The part of your `market` that
 lies between 0 and that amount corrects drift, and the rest is a poor adjustment.
 
-Its `biases` name the kinds of mistake that it shows, such as `overvalues_space`, `misjudges_market`, or
-`inconsistent_schools` for mistakes in both directions. NOTES.md defines them.
+Its `biases` name the kinds of mistake that it shows, such as `overvalues_space`,
+`misjudges_market`, or `inconsistent_schools` for mistakes in both directions. NOTES.md defines
+them.
+
+A bias recurs, and the mentor sees it, if a trainee's last ten reviews show it at least three more
+times than its opposite. If none of a feature's three biases does, but five or more of those reviews
+show any of them, `inconsistent_FEATURE` recurs, and its `times` is the number of those reviews.
 
 A day's ranking goes by distance from the house's underlying value. A figure earns 1,000 points,
 less one for each 0.01% that it missed by, down to 0.
@@ -220,76 +226,36 @@ refuse, the server says why and exits with 2. It then adds and changes no accoun
 4. Take `MENTOR_RESET` out of the settings, or the server won't start again, since that name is no
    longer a mentor's.
 
-## What's proved, and what's tested
+## How each rule is checked
 
-### Proved
+`stet prove` checks what's proved, for every input. `stet test --scripts` checks what's only tested,
+on the cases that the tests try. The numbers are those of the rules in NOTES.md.
 
-**Saved data,** for every route and job:
-- Every saved valuation rests on three different sales that were completed before it was submitted,
-  at their real prices. Its adjusted prices, by weight, add up exactly to its figure. They're all
-  above $0, unless an earlier build saved it.
-- Only you can save your valuation, and only while its day is open. After that, it stays as it is
-  until you leave. Sales, closed days and each day's tastes never change.
-- A closed day's sale is of that day's house, and only today can be open. A sale is made as its day
-  closes, and has that time. Only a new town's first thirty days are dated earlier.
-- No taste moves by more than 1% overnight, and nor does a house's value in the same condition. That
-  tastes move at all is only tested.
+| Rule | What's proved | What's only tested |
+|-|-|-|
+| 1. Sound valuations | Every saved valuation rests on three different sales that were completed before it was submitted, at their real prices. Its adjusted prices, by weight, add up exactly to its figure. They're all above $0, unless an earlier build saved it. While a day is open, every valuation from a trainee that meets this and NOTES.md's limits on amounts is accepted, and saved unchanged. | Which refusal any other valuation gets. |
+| 2. Rankings | A day's score is the figure's distance from the underlying value, and the rankings never read a sale. Points follow the formula above, and the overall score is their sum over the last thirty closed days. Every trainee who played and hasn't left is listed, best first and then by name. A rank is one more than the number who did better, on every page and in the caller's own row. | That the route sends it, as "Where the proofs stop" explains. |
+| 2. The same house | A closed day's sale is of that day's house. A review uses the same house and underlying value as the day's ranking, and the sales that the valuation names, each with its own day's tastes. | That replies show a day, its sale and a valuation's own figures as they were saved. |
+| 3. A review's totals | Each amount is exactly what "Reading a review" says, including `buyer_luck_in_comparisons`, and the three parts add up to the error. Fair adjustments leave nothing in `poor_adjustments`. No choice of adjustments changes luck, and only `market` changes drift. | That the route sends it, as "Where the proofs stop" explains. |
+| 3. A review's lines | Each comparison has a line, in the order sent, with its own fair market adjustment and three parts. They add up to its adjusted price less the underlying value, and by weight the lines give exactly the totals. A market adjustment takes away only drift that was really there in that comparison, and the rest of it is a poor adjustment. | That the route sends it, as "Where the proofs stop" explains. |
+| 4. Biases about a feature | One is found just when the comparisons that made too much of the feature, or those that made too little, come to more than NOTES.md's allowance. So opposite mistakes can't hide each other. Fair adjustments show none, and `market` never changes how a feature is judged. | Whether the feature is called overvalued, undervalued or inconsistent. |
+| 4. Other biases | `misjudges_market` is found just when the parts of `market` that corrected no drift pass both of NOTES.md's thresholds. So it's never found if you corrected only real drift, or left `market` out. | The thresholds for `adjusts_high`, `adjusts_low`, `stale_sales` and `eccentric_sales`, and the order of a review's biases. |
+| 4. Recurring biases | A bias is called recurring just when "Reading a review" says so, and has the right count. So a feature that five of the reviews get wrong always has a recurring bias. | Which biases are opposites, picking the last ten reviews, the order of recurring biases, and the mentor's counts for the class. |
+| 5. Your valuations | Only you can save your valuation, and only while its day is open. After that, it stays as it is until you leave. The functions that fetch yours fetch nobody else's, and the mentor's fetches none that's still open. Submitting or replacing one changes no sale's `times_used` or `last_used_day` while its day is open. | Who can call which route. That every route, including any that's added, answers outsiders alike whether or not you've submitted today. That your valuations are deleted when you leave. |
+| 5. Closed days | Sales, closed days and each day's tastes never change, and only today can be open. A sale is made as its day closes, and has that time. Only a new town's first thirty days are dated earlier. | That a day closes at midnight. |
+| 6. Slow tastes | No taste moves by more than 1% overnight, and nor does a house's value in the same condition. | That tastes move at all. |
+| 6. Secret tastes | A day has no underlying value to show, no reviews and no ranking until it has closed. Submitting, and the twelve GET routes that read the game's data, tell no more than the closed days do about today's tastes, today's underlying value or where tastes are heading. That includes their refusals (src/privacy.stet). | That the account routes, closing a day, and any route that's missing from src/privacy.stet keep secrets. That every route, including any that's added, answers outsiders alike in two towns whose tastes moved opposite ways overnight. |
+| 7. Looking up a sale | Every sale can be found by its id, and no other id finds one. A lookup and /sales both give the saved sale's house, price, day and time. `times_used` is exactly the number of saved valuations from before today that rest on the sale. `last_used_day` is the latest of their days, or null if there are none. | That a leaver's valuations stop counting. |
+| 8. Keeping a mentor | Nothing is proved, but every write checks that a mentor never leaves the class without one. The library's own way to delete an account skips that check, so package.stet forbids it. | That everyone but the last mentor can leave, even all at once. That a mentor's name has to be free, and is added only once. |
+| 9. Resets | A reset sets a password only for the member that the library finds under the given name, and only if they're a mentor. No route calls the function that sets it, and package.stet forbids the one that changes a role. | That the old password and tokens then stop working. That a reset keeps the mentor's id and role, leaves everyone else alone and takes just the passwords that /join does, and that a refused one changes no account. |
+| Prices | A house's underlying value is its plot plus each feature at that day's rate. The function that sells a house saves that value, moved by up to 20% and rounded up to $100. | How houses and buyers are drawn, including how often buyers are eccentric. |
+| The market | /market lists only closed days, each with the standard house's value on that day. | That it lists them all, newest first. |
+| Earlier builds' data | Nothing is proved. | That it opens with each `market` at 0, and with the same amounts, points and ranks, and that its valuations count for their sales. |
+| Everything else | Nothing is proved. | What the account routes send, paging through lists, and what survives races, crashes and disk faults. |
 
-**Submitting.** While a day is open, the function that saves valuations accepts every one from a
-trainee that meets the first rule above and NOTES.md's limits on amounts. It saves it unchanged.
-Which refusal any other gets is only tested.
-
-**Prices.** A house's underlying value is its plot plus each feature at that day's rate. The
-function that sells a house saves that value, moved by up to 20% and rounded up to $100. How often
-buyers are eccentric is only tested. /market lists only closed days, each with the standard house's
-value on that day. That it lists them all, newest first, is only tested.
-
-**Looking up a sale.** Every sale can be found by its id, and no other id finds one. A lookup and
-/sales both give the saved sale's house, price, day and time. `times_used` is exactly the number of
-saved valuations from before today that rest on the sale. `last_used_day` is the latest of their
-days, or null if there are none.
-
-**Reviews:**
-- A review uses the sales that the valuation names, each with its own day's tastes, and the same
-  house and underlying value as the day's ranking.
-- Each amount in a review is exactly what the table above says, including
-  `buyer_luck_in_comparisons`, and the three parts add up to the error. Fair adjustments leave
-  nothing in `poor_adjustments`, and show no bias about any feature. No choice of adjustments
-  changes luck, and only `market` changes drift.
-- A market adjustment takes away only drift that was really there in that comparison, and the rest
-  of it is a poor adjustment. It never changes how a feature is judged.
-- A review has a line for each comparison, in the order sent, with its own fair market adjustment
-  and three parts. They add up to its adjusted price less the underlying value, and by weight the
-  lines give exactly the review's totals.
-- `misjudges_market` is found just when the parts of `market` that corrected no drift pass both of
-  NOTES.md's thresholds. So it's never found if you corrected only real drift, or left `market` out.
-- A bias about a feature is found just when the comparisons that made too much of it, or those that
-  made too little, come to more than NOTES.md's allowance. So opposite mistakes can't hide each
-  other. Whether it's called overvalued, undervalued or inconsistent is only tested.
-- A bias is called recurring, with its count, when it outnumbers its opposite by three or more. If
-  five reviews show a bias about a feature and none of its three recurs that way,
-  `inconsistent_FEATURE` recurs, with the number of those reviews. Nothing else recurs. So a feature
-  that five of the reviews get wrong always has a recurring bias. Which biases are opposites, and
-  picking the last ten reviews, are only tested.
-
-**Rankings.** A day's score is the figure's distance from the underlying value, and the rankings
-never read a sale. Points follow the formula above, and the overall score is their sum over the last
-thirty closed days. Every trainee who played and hasn't left is listed, best first and then by name.
-A rank is one more than the number who did better, on every page and in the caller's own row.
-
-**Secrets:**
-- Submitting a valuation, and the twelve GET routes that read the game's data, tell no more than the
-  closed days do about today's tastes, today's underlying value or where tastes are heading. That
-  includes their refusals, and is proved in src/privacy.stet.
-- A day has no underlying value to show, no reviews and no ranking until it has closed.
-- The functions that fetch your valuations fetch nobody else's, and the mentor's fetches none that's
-  still open.
-- Submitting or replacing a valuation changes no sale's `times_used` or `last_used_day` while its
-  day is open.
-
-**Resets.** A reset sets a password only for the member that the library finds under the given name,
-and only if they're a mentor. No route calls the function that sets it, and package.stet forbids the
-one that changes a role. That the old password and tokens then stop working is only tested.
+The rules on saved data, in `State.rules`, are proved for every route and job, and are also checked
+at every write. They cover who may save what and when, a sale's house and date, adjusted prices, and
+how fast tastes move. A change that breaks one saves nothing.
 
 ### Where the proofs stop
 
@@ -297,39 +263,13 @@ one that changes a role. That the old password and tokens then stop working is o
   not the whole route. That a route passes on the caller, day and valuation that it was given, and
   sends the answer unchanged, is only tested. That includes showing you the review for the day that
   you asked for, listing in it the biases that were found, and showing the mentor their counts.
-- The account routes, closing a day, and any route that's missing from src/privacy.stet aren't
-  proved to keep secrets. That's only tested.
-- The closed days tell a lot (REVIEWS.md). Their tastes are never sent, but one player can solve for
-  them from /market, the underlying values and their own reviews, and then name today's value to the
-  dollar on most days. The sales' counts can also show which sales a trainee chose on a closed day,
-  if few played it or that trainee leaves.
-- Nothing is proved or tested about how long a reply takes, or about predicting the random draws.
+- The closed days tell a lot. Their tastes are never sent, but one player can solve for them from
+  /market, the underlying values and their own reviews, and then name today's value to the dollar on
+  most days. That counts as fair study.
+- A sale's `times_used` and `last_used_day` name nobody, but they can show which sales a trainee
+  chose on a closed day, if few played it or that trainee leaves. The rules allow that.
+- No rule covers how long a reply takes. Nothing is proved or tested about that, or about predicting
+  the random draws.
 - The proofs say nothing of a request that panics, and take the store library on trust. That each
   closed day has its own house's sale is proved from an empty store, and isn't checked again for
   rows that are already saved.
-
-### Checked at run time
-
-The rules in `State.rules` are also checked at every write: who may save what and when, a sale's
-house and date, adjusted prices, and how fast tastes move. A change that breaks one saves nothing.
-
-That a mentor never leaves the class without one is checked there too, and isn't proved. The
-library's own way to delete an account skips those rules, so package.stet forbids it.
-
-### Only tested
-
-- That every route, including any that's added, answers outsiders alike in two towns whose tastes
-  moved opposite ways overnight, and whether or not another trainee has submitted today.
-- What the account routes send, who can call which route, and that a mentor's name has to be
-  free and is added only once.
-- That a reset keeps the mentor's id and role, leaves everyone else alone, and takes just the
-  passwords that /join does, and that a refused one changes no account.
-- That replies show a day, its sale and a valuation's own figures as they were saved.
-- That a trainee's valuations are deleted when they leave, and so stop counting for their sales, and
-  that everyone but the last mentor can leave, even all at once.
-- The thresholds for `adjusts_high`, `adjusts_low`, `stale_sales` and `eccentric_sales`, the order
-  of a review's biases and of recurring ones, and the mentor's counts for the class.
-- How houses and buyers are drawn, closing at midnight, and paging through lists.
-- That data from an earlier build opens with each `market` at 0, and with the same amounts, points
-  and ranks, and that its valuations count for their sales.
-- What survives races, crashes and disk faults.
