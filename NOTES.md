@@ -1,10 +1,10 @@
 # Notes
 
 ## What must always hold
-1. My valuation is accepted just when it's sound: it rests on three different sales that were
-   completed before I submitted it, and their adjusted prices are each above $0 and add up exactly
-   to the figure that I stated. One that was saved before the rule about $0 still opens, and is
-   reviewed and ranked.
+1. My valuation rests only on three different sales that were completed before I submitted it. Their
+   adjusted prices are each above $0, and add up exactly to the figure that I stated. Every sound
+   valuation is accepted. One that was saved before the rule about $0 still opens, and is reviewed
+   and ranked.
 2. I'm ranked by the house's underlying value, so what its buyer paid never changes who wins. The
    day's sale is of the house that I valued, and my review and my rank use the same value for it.
 3. My error is split into poor adjustments, market drift and buyer luck with nothing left over. So
@@ -12,9 +12,10 @@
    exactly the review's totals. Neither drift nor luck is counted as a poor adjustment. My market
    adjustment takes away only drift that was really there in that comparison, and the rest of it is
    a poor adjustment, which is never excused as drift or luck.
-4. One mistake never hides another. If I make too much or too little of a feature by more than the
-   allowance, my review shows a bias about it, and if five of my last ten reviews do, the mentor
-   sees a recurring one. Fair adjustments show none, and a market adjustment never changes one.
+4. If I make too much or too little of a feature by more than the allowance, my review shows a bias
+   about it, whatever opposite mistake I also made. If five of my last ten reviews show one, the
+   mentor sees a recurring bias about it. Fair adjustments show no bias about a feature, and a
+   market adjustment never changes one.
 5. Only I can submit for me. Nobody else sees my valuation while its day is open, and only the
    mentor and I see my reviews. Once a day has closed, nobody can change its answer or my valuation,
    though my valuations are deleted if I leave.

@@ -234,10 +234,10 @@ on the cases that the tests try. The numbers are those of the rules in NOTES.md.
 | Rule | What's proved | What's only tested |
 |-|-|-|
 | 1. Sound valuations | Every saved valuation rests on three different sales that were completed before it was submitted, at their real prices. Its adjusted prices, by weight, add up exactly to its figure. They're all above $0, unless an earlier build saved it. While a day is open, every valuation from a trainee that meets this and NOTES.md's limits on amounts is accepted, and saved unchanged. | Which refusal any other valuation gets. |
-| 2. Rankings | A day's score is the figure's distance from the underlying value, and the rankings never read a sale. Points follow the formula above, and the overall score is their sum over the last thirty closed days. Every trainee who played and hasn't left is listed, best first and then by name. A rank is one more than the number who did better, on every page and in the caller's own row. | That the route sends it, as "Where the proofs stop" explains. |
+| 2. Rankings | A day's score is the figure's distance from the underlying value, and the rankings never read a sale. Points follow the formula above, and the overall score is their sum over the last thirty closed days. Every trainee who played and hasn't left is listed, best first and then by name. A rank is one more than the number who did better, on every page and in the caller's own row. | That the route sends these unchanged. |
 | 2. The same house | A closed day's sale is of that day's house. A review uses the same house and underlying value as the day's ranking, and the sales that the valuation names, each with its own day's tastes. | That replies show a day, its sale and a valuation's own figures as they were saved. |
-| 3. A review's totals | Each amount is exactly what "Reading a review" says, including `buyer_luck_in_comparisons`, and the three parts add up to the error. Fair adjustments leave nothing in `poor_adjustments`. No choice of adjustments changes luck, and only `market` changes drift. | That the route sends it, as "Where the proofs stop" explains. |
-| 3. A review's lines | Each comparison has a line, in the order sent, with its own fair market adjustment and three parts. They add up to its adjusted price less the underlying value, and by weight the lines give exactly the totals. A market adjustment takes away only drift that was really there in that comparison, and the rest of it is a poor adjustment. | That the route sends it, as "Where the proofs stop" explains. |
+| 3. A review's totals | Each amount is exactly what "Reading a review" says, including `buyer_luck_in_comparisons`, and the three parts add up to the error. Fair adjustments leave nothing in `poor_adjustments`. No choice of adjustments changes luck, and only `market` changes drift. | That the route sends these unchanged. |
+| 3. A review's lines | Each comparison has a line, in the order sent, with its own fair market adjustment and three parts. They add up to its adjusted price less the underlying value, and by weight the lines give exactly the totals. A market adjustment takes away only drift that was really there in that comparison, and the rest of it is a poor adjustment. | That the route sends these unchanged. |
 | 4. Biases about a feature | One is found just when the comparisons that made too much of the feature, or those that made too little, come to more than NOTES.md's allowance. So opposite mistakes can't hide each other. Fair adjustments show none, and `market` never changes how a feature is judged. | Whether the feature is called overvalued, undervalued or inconsistent. |
 | 4. Other biases | `misjudges_market` is found just when the parts of `market` that corrected no drift pass both of NOTES.md's thresholds. So it's never found if you corrected only real drift, or left `market` out. | The thresholds for `adjusts_high`, `adjusts_low`, `stale_sales` and `eccentric_sales`, and the order of a review's biases. |
 | 4. Recurring biases | A bias is called recurring just when "Reading a review" says so, and has the right count. So a feature that five of the reviews get wrong always has a recurring bias. | Which biases are opposites, picking the last ten reviews, the order of recurring biases, and the mentor's counts for the class. |
