@@ -72,6 +72,12 @@ pub fn shown_by(valuation: Valuation, evidence: Evidence) -> List<Bias> {
   claim result.has(:misjudges_market) == is_market_misjudged(valuation, evidence)
 
   var shown = Feature.all.filter_map(feature => feature_bias(valuation, evidence, feature))
+
+  // Without this step, the first claim is only proved by a long search.
+  prove every feature: Feature {
+    is_misjudged(valuation, evidence, feature) == any bias in shown { bias.is_about(feature) }
+  }
+
   if misjudges_market(valuation, evidence) { shown.push(:misjudges_market) }
   parts = evidence.split_error(valuation)
   value = Usd(evidence.subject.value())
